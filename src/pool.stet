@@ -1,0 +1,33 @@
+// What the organizer knows about the carpool.
+import unicode
+import ./calendar { Period, Run, Schedule }
+
+// A family's position in `Pool.families`.
+pub type FamilyId = Size
+
+// `seats` is the room for children, including the family's own. It's none if they have no car.
+pub data Family { name: Text, seats: Size? = none, driving: Schedule = Schedule {} }
+
+pub data Child { name: Text, family: FamilyId }
+
+pub data Passenger { child: Child, needs: Schedule = Schedule {} }
+
+// One car on one run.
+pub data Trip { run: Run, driver: FamilyId, riders: List<Child> }
+
+pub data Pool {
+  families: List<Family> = [],
+  passengers: List<Passenger> = [],
+  closures: List<Period> = [],
+  trips: List<Trip> = [],
+}
+
+pub fn Pool.find_family(self, name: Str) -> FamilyId? {
+  key = unicode.name_key(name)
+  @families.find_where(family => unicode.name_key(family.name) == key)
+}
+
+pub fn Pool.children_to_drive(self, run: Run) -> List<Child> {
+  if @closures.any(closure => closure.covers(run)) { return [] }
+  @passengers.filter(passenger => passenger.needs.includes(run)).map(passenger => passenger.child)
+}

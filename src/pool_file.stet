@@ -1,0 +1,170 @@
+// Reads the organizer's file, in which each line has the form "KEYWORD SUBJECT: ITEM, ITEM".
+import time { Date }
+import unicode
+import ./calendar { Leg, Period, Run }
+import ./pool { Child, Family, FamilyId, Passenger, Pool, Trip }
+
+pub data BadLine { number: Int, message: Text }
+
+// What's wrong with a line, before its number is known.
+data Mistake { message: Text }
+
+table Keyword | example: Str {
+  family      | "family Alvarez: Ana, Luis"
+  seats       | "seats Alvarez: 4"
+  drives      | "drives Alvarez: mon to wed, fri pm"
+  busy        | "busy Alvarez: 2027-01-13 am"
+  needs       | "needs Ana, Luis: mon to thu, fri am"
+  away        | "away Ana: 2027-01-12"
+  closed      | "closed: 2027-02-15 to 2027-02-19"
+  trip        | "trip 2027-01-04 am Alvarez: Ana, Ben"
+}
+
+// The Maps give each name's position in the pool, by its `unicode.name_key`.
+type Reader {
+  pool: Pool = Pool {},
+  family_ids: Map<Text, FamilyId> = Map(),
+  passenger_ids: Map<Text, Size> = Map(),
+  seats_taken: Set<(Run, Size)> = Set(),
+}
+
+pub fn parse(text: Str) -> Pool {
+  var reader = Reader {}
+  for index, line in text.lines() {
+    content = unicode.trim(line.cut('#').0)
+    if content.is_empty() { continue }
+    reader.read_line(content) catch e { fail BadLine { number: index + 1, message: e.message } }
+  }
+
+  reader.pool
+}
+
+fn Reader.read_line(edit self, line: Str) {
+  (head, after_colon) = line.cut(':')
+  words = head.words().list()
+  keyword = Keyword.from_name((words.first() else "").lower_ascii()) else {
+    keywords = Keyword.all.map(known => known.name).join(", ")
+    fail Mistake { message: "a line has to start with one of: {keywords}" }
+  }
+
+  malformed = Mistake { message: "expected a line like \"{keyword.example}\"" }
+  subject = words[1..].join(" ")
+  items = split_list(after_colon else "")
+  if items.has("") or subject.is_empty() != (keyword == :closed) { fail malformed }
+
+  match keyword {
+    :family => @add_family(subject, items)
+    :seats => {
+      [count] = items else fail malformed
+      @set_seats(subject, count)
+    }
+    :drives | :busy => {
+      id = @family_id(subject)
+      edit family = @pool.families[id]
+      if family.seats is none {
+        fail Mistake { message: "{family.name} needs a seats line above this one" }
+      }
+
+      edit periods = if keyword == :drives {
+        family.driving.usual
+      } else {
+        family.driving.exceptions
+      }
+
+      periods.append(parse_periods(items))
+    }
+    :needs | :away => for name in split_list(subject) {
+      id = @passenger_id(name)
+      edit needs = @pool.passengers[id].needs
+      edit periods = if keyword == :needs { needs.usual } else { needs.exceptions }
+      periods.append(parse_periods(items))
+    }
+    :closed => @pool.closures.append(parse_periods(items))
+    :trip => {
+      [_, date, leg, _, ..] = words else fail malformed
+      run = Run {
+        date: Date.parse(date)
+          else fail Mistake { message: "\"{date}\" isn't a date like 2027-01-04" },
+        leg: Leg.from_name(leg.lower_ascii()) else fail malformed,
+      }
+
+      @add_trip(run, words[3..].join(" "), items)
+    }
+  }
+}
+
+// Splits at commas, and leaves single spaces between each item's words.
+fn split_list(text: Str) -> List<Text> {
+  text.split(',').map(item => unicode.trim(item).words().list().join(" "))
+}
+
+fn parse_periods(items: [Text]) -> List<Period> {
+  items.map(item => Period.parse(item) else fail Mistake {
+    message: "\"{item}\" isn't a time like \"mon\", \"mon to fri am\" or \"2027-01-12 pm\"",
+  })
+}
+
+fn Reader.family_id(self, name: Str) -> FamilyId {
+  @family_ids.get(unicode.name_key(name))
+    else fail Mistake { message: "no family above is named \"{name}\"" }
+}
+
+fn Reader.passenger_id(self, name: Str) -> Size {
+  @passenger_ids.get(unicode.name_key(name))
+    else fail Mistake { message: "no child above is named \"{name}\"" }
+}
+
+// Names are printed as they are, and have to read back the same from a trip line.
+fn new_name_key(name: Str, taken: Map<Text, Size>) -> Text {
+  if name.chars.any(char => char == ',' or char.is_unsafe_to_print()) {
+    fail Mistake { message: "a name can't hold a comma or a control character" }
+  }
+
+  key = unicode.name_key(name)
+  if taken.has(key) {
+    fail Mistake { message: "the name \"{name}\" is already in use" }
+  }
+
+  key
+}
+
+fn Reader.add_family(edit self, name: Str, children: [Text]) {
+  family = @pool.families.size
+  @family_ids.put(new_name_key(name, @family_ids), family)
+  @pool.families.push(Family { name })
+
+  for child in children {
+    @passenger_ids.put(new_name_key(child, @passenger_ids), @pool.passengers.size)
+    @pool.passengers.push(Passenger { child: Child { name: child, family } })
+  }
+}
+
+fn Reader.set_seats(edit self, name: Str, count: Str) {
+  id = @family_id(name)
+  edit family = @pool.families[id]
+  if family.seats is not none {
+    fail Mistake { message: "{family.name} already has a seats line" }
+  }
+
+  not_a_count = Mistake { message: "\"{count}\" isn't a number of seats" }
+  seats = Size.of(count.to_int() else fail not_a_count) else fail not_a_count
+  family.seats = seats
+}
+
+fn Reader.add_trip(edit self, run: Run, driver_name: Str, rider_names: [Text]) {
+  driver = @family_id(driver_name)
+  var riders = List<Child>()
+  for name in rider_names {
+    id = @passenger_id(name)
+    child = @pool.passengers[id].child
+
+    // This catches a line that was entered twice, which would charge its families twice.
+    if not @seats_taken.add((run, id)) {
+      fail Mistake { message: "{child.name} already has a seat on {run}" }
+    }
+
+    riders.push(child)
+  }
+
+  @pool.trips.push(Trip { run, driver, riders })
+}

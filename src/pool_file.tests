@@ -1,0 +1,90 @@
+const sample = """
+  # Two families.
+  family Van  Dyke: Zoë, Mary Jo  # with spaces in their names
+  Family Brown: Ben
+
+  seats van dyke: 4
+  drives Van Dyke: mon to fri
+  busy Van Dyke: 2027-01-12 pm
+  needs ZOË, Ben: mon to wed
+  needs Mary Jo: tue pm
+  away Ben: 2027-01-12
+  closed: 2027-01-13
+  trip 2027-01-04 AM Van Dyke: Ben, mary jo
+  """
+
+fn january(day: Int, leg: Leg) -> Run { Run { date: Date { year: 2027, month: 1, day }, leg } }
+
+test "families, cars and trips are read" {
+  pool = parse(sample)
+  expect pool.families.map(family => "{family.name} {family.seats else -1}")
+    == ["Van Dyke 4", "Brown -1"]
+  expect pool.find_family("BROWN") == 1 and pool.find_family("Ben") is none
+  expect pool.families[0].driving.includes(january(12, :am))
+  expect not pool.families[0].driving.includes(january(12, :pm))
+
+  riders: List<Child> = [Child { name: "Ben", family: 1 }, Child { name: "Mary Jo", family: 0 }]
+  expect pool.trips == [Trip { run: january(4, :am), driver: 0, riders }]
+}
+
+fn who_rides(day: Int, leg: Leg) -> Text {
+  parse(sample).children_to_drive(january(day, leg)).map(child => child.name).join(", ")
+}
+
+test who_rides {
+  11, :am => "Zoë, Ben"
+  12, :am => "Zoë"
+  12, :pm => "Zoë, Mary Jo"
+  13, :am => ""
+  14, :am => ""
+}
+
+test "a file saved on Windows reads the same" {
+  expect parse("\u{feff}" + sample.replace("\n", "\r\n")) == parse(sample)
+}
+
+// Returns what's said about a line that's added to the sample.
+fn complaint(line: Str) -> Text {
+  _ = parse("{sample}\n{line}") catch e {
+    expect e.number == 13
+    return e.message
+  }
+
+  "accepted"
+}
+
+test complaint {
+  "car Brown: 3"                       => "a line has to start with one of: family, seats, drives, busy, needs, away, closed, trip"
+  "family Chen"                        => `expected a line like "family Alvarez: Ana, Luis"`
+  "family: Mei"                        => `expected a line like "family Alvarez: Ana, Luis"`
+  "family Chen: Mei,"                  => `expected a line like "family Alvarez: Ana, Luis"`
+  "family brown: Mei"                  => `the name "brown" is already in use`
+  "family Chen: ben"                   => `the name "ben" is already in use`
+  "family Chen, Li: Mei"               => "a name can't hold a comma or a control character"
+  "family Chen: M\x1bei"               => "a name can't hold a comma or a control character"
+  "seats Chen: 3"                      => `no family above is named "Chen"`
+  "seats Brown: -1"                    => `"-1" isn't a number of seats`
+  "seats Brown: many"                  => `"many" isn't a number of seats`
+  "seats Brown: 3, 4"                  => `expected a line like "seats Alvarez: 4"`
+  "seats Van Dyke: 3"                  => "Van Dyke already has a seats line"
+  "drives Brown: mon"                  => "Brown needs a seats line above this one"
+  "needs Mei: mon"                     => `no child above is named "Mei"`
+  "away Ben: mon-fri"                  => `"mon-fri" isn't a time like "mon", "mon to fri am" or "2027-01-12 pm"`
+  "closed Brown: mon"                  => `expected a line like "closed: 2027-02-15 to 2027-02-19"`
+  "trip 2027-01-05 am Brown:"          => `expected a line like "trip 2027-01-04 am Alvarez: Ana, Ben"`
+  "trip 2027-01-05 Van Dyke: Ben"      => `expected a line like "trip 2027-01-04 am Alvarez: Ana, Ben"`
+  "trip 2027-02-30 am Brown: Ben"      => `"2027-02-30" isn't a date like 2027-01-04`
+  "trip 2027-01-05 am Brown: Ben, Ben" => "Ben already has a seat on 2027-01-05 am"
+  "trip 2027-01-04 am Brown: Ben"      => "Ben already has a seat on 2027-01-04 am"
+  "trip 2027-01-04 am Brown: Zoë"      => "accepted"
+}
+
+test "a damaged file is read or refused, and never crashes" (position: u16, new_byte: u8?) {
+  var bytes = copy sample.bytes
+  index = Int(position) % bytes.size
+  if new_byte is some(byte) { bytes[index] = byte } else { bytes.truncate(index) }
+  _ = parse(bytes.utf8_lossy()) catch e {
+    expect e.number >= 1 and not e.message.is_empty()
+    return
+  }
+}
