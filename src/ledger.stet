@@ -1,0 +1,121 @@
+// Keeps each family's credit or debt. Python divides the trips, and nothing can be proved about
+// Python, so each of its answers is checked here before it changes a balance.
+import big { Integer }
+import ./pool { FamilyId, Trip }
+import ./shares { Share, Shares }
+
+pub data Charge { family: FamilyId, parts: Integer }
+
+pub data Entry { trip: Trip, charges: List<Charge> }
+
+// Every amount is a whole number of parts, and `whole` parts make one trip. They're big integers
+// because `whole` outgrows an Int at 43 families.
+pub type Ledger {
+  pub readonly whole: Integer,
+  pub readonly balances: List<Integer>,
+  pub readonly entries: List<Entry>,
+}
+  claim @whole.value() > 0
+
+  // The credits and debts add up to exactly zero.
+  claim sum_of(@balances) == 0
+
+  // Nobody is charged for a trip that their children missed.
+  claim every entry in @entries {
+    every charge in entry.charges {
+      any child in entry.trip.riders { child.family == charge.family }
+    }
+  }
+
+  // Nothing else moves a balance: it's the trips that the family drove, less its charges.
+  claim every family, balance in @balances {
+    balance.value() == @entries.sum(entry => change_for(family, entry, @whole.value()))
+  }
+
+spec fn sum_of(balances: [Integer]) -> Int { balances.sum(balance => balance.value()) }
+
+spec fn sum_charged(charges: [Charge]) -> Int { charges.sum(charge => charge.parts.value()) }
+
+spec fn change_for(family: Int, entry: Entry, whole: Int) -> Int {
+  (if entry.trip.driver == family { whole } else { 0 }) - charged_to(family, entry.charges)
+}
+
+spec fn charged_to(family: Int, charges: [Charge]) -> Int {
+  charges.sum(charge => if charge.family == family { charge.parts.value() } else { 0 })
+}
+
+pub data WrongShares {}
+
+pub fn Ledger.new(family_count: Size) -> Ledger {
+  claim if succeeds {
+    result.balances.size == family_count and result.entries.is_empty()
+  }
+
+  whole = Shares.common_denominator(family_count)
+  if whole.sign() <= 0 { fail WrongShares {} }
+  Ledger { whole, balances: List.filled(family_count, Integer.from_int(0)), entries: [] }
+}
+
+// Credits each driver with one trip, and charges it to the families whose children rode.
+pub fn Ledger.record(edit self, trips: [Trip]) {
+  require every trip in trips { not trip.riders.is_empty() }
+  claim if succeeds {
+    @entries.map(entry => entry.trip) == (old @entries).map(entry => entry.trip) + trips
+  }
+
+  divisions = Shares.divide(trips.map(trip => trip.riders.map(child => child.family)))
+  if divisions.size != trips.size { fail WrongShares {} }
+  for index, trip in trips {
+    charges = divisions[index].map(share => to_charge(share, @whole) else fail WrongShares {})
+    @post(Entry { trip, charges })
+  }
+}
+
+// Returns none unless the share is a positive, whole number of parts.
+fn to_charge(share: Share, whole: Integer) -> Charge? {
+  division = try whole.mul_int(share.numerator).div_rem_floor(Integer.from_int(share.denominator))
+  if not division.remainder.is_zero() or division.quotient.sign() <= 0 { return none }
+  Charge { family: share.family, parts: division.quotient }
+}
+
+fn Ledger.post(edit self, take entry: Entry) {
+  if not charges_its_users(entry) or total(entry.charges).compare(@whole) != 0 {
+    fail WrongShares {}
+  }
+
+  transfer(edit @balances, entry, @whole)
+  @entries.push(entry)
+}
+
+fn transfer(edit balances: [Integer], entry: Entry, whole: Integer) {
+  claim sum_of(balances) == sum_of(old balances) + whole.value() - sum_charged(entry.charges)
+  claim every family, balance in balances {
+    balance.value() == (old balances)[family].value() + change_for(family, entry, whole.value())
+  }
+
+  driver = entry.trip.driver
+  balances[driver] = balances[driver].add(whole)
+  spec credited = balances
+  for done, charge in entry.charges {
+    invariant sum_of(balances) == sum_of(credited) - sum_charged(entry.charges[..done])
+    invariant every family, balance in balances {
+      balance.value() == credited[family].value() - charged_to(family, entry.charges[..done])
+    }
+
+    balances[charge.family] = balances[charge.family].sub(charge.parts)
+  }
+}
+
+fn charges_its_users(entry: Entry) -> Bool {
+  riders = entry.trip.riders
+  entry.charges.all(charge => riders.any(child => child.family == charge.family))
+    and riders.all(child => entry.charges.any(charge => charge.family == child.family))
+}
+
+pub fn total(charges: [Charge]) -> Integer {
+  claim result.value() == sum_charged(charges)
+
+  var sum = Integer.from_int(0)
+  for charge in charges { sum = sum.add(charge.parts) }
+  sum
+}

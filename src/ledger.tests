@@ -1,0 +1,81 @@
+import time { Date }
+import ./calendar { Run }
+import ./pool { Child }
+
+// `riders` has the family of each child in the car.
+fn trip_by(driver: FamilyId, riders: [Int]) -> Trip {
+  Trip {
+    run: Run { date: Date { year: 2027, month: 1, day: 4 }, leg: :am },
+    driver,
+    riders: riders.map(family => Child { name: "child", family }),
+  }
+}
+
+// With three families, a trip has six parts.
+fn sixths_after(trips: [Trip]) -> Text {
+  var ledger = Ledger(3)
+  ledger.record(trips)
+  expect ledger.whole.to_int() == 6
+  ledger.balances.map(balance => "{balance}").join(" ")
+}
+
+test "a trip is divided among the families who used it" {
+  expect sixths_after([]) == "0 0 0"
+  expect sixths_after([trip_by(0, [0, 1, 2])]) == "4 -2 -2"
+  expect sixths_after([trip_by(0, [0, 1])]) == "3 -3 0"
+  expect sixths_after([trip_by(0, [0, 1, 2]), trip_by(1, [0, 1])]) == "1 1 -2"
+}
+
+test "brothers and sisters share one charge" {
+  expect sixths_after([trip_by(0, [1, 0, 1])]) == "3 -3 0"
+}
+
+test "a driver pays nothing if their children stayed home, and gains nothing by driving only them" {
+  expect sixths_after([trip_by(0, [1, 2])]) == "6 -3 -3"
+  expect sixths_after([trip_by(0, [0])]) == "0 0 0"
+}
+
+test "shares stay exact when their common denominator outgrows an Int" {
+  var ledger = Ledger(60), riders = List<Int>(), sum = Integer.from_int(0)
+  for family in 0..60 {
+    riders.push(family)
+    ledger.record([trip_by(0, riders)])
+  }
+
+  for balance in ledger.balances { sum = sum.add(balance) }
+  expect ledger.whole.to_int() is none and sum.is_zero()
+  expect ledger.balances[59].mul_int(-60) == ledger.whole
+}
+
+// Each share is a family, a numerator and a denominator, for a trip that families 0 and 1 used.
+fn accepts(answer: [(Int, Int, Int)]) -> Bool {
+  var ledger = Ledger(3)
+  division =
+    answer.map(((family, numerator, denominator)) => Share { family, numerator, denominator })
+  Shares.divide.answer_next([division])
+  ledger.record([trip_by(0, [0, 1])]) catch WrongShares(_) {
+    expect ledger.entries.is_empty() and ledger.balances.all(balance => balance.is_zero())
+    return false
+  }
+
+  true
+}
+
+test "a wrong answer from Python is refused, and changes nothing" {
+  expect accepts([(0, 1, 2), (1, 1, 2)])
+  expect not accepts([(0, 1, 3), (1, 1, 3), (2, 1, 3)])  // Family 2 wasn't there.
+  expect not accepts([(0, 1, 3), (1, 1, 3)])             // A third is missing.
+  expect not accepts([(0, 1, 1)])                        // Family 1 rides free.
+  expect not accepts([(0, 2, 1), (1, -1, 1)])            // Family 1 is paid to ride.
+  expect not accepts([(0, 4, 7), (1, 4, 7)])             // These only add up if they're rounded.
+  expect not accepts([(0, 1, 0), (1, 1, 2)])
+}
+
+test "an answer that skips a trip, or has no parts in a trip, is refused" {
+  var ledger = Ledger(3)
+  Shares.divide.answer_next([])
+  expect ledger.record([trip_by(0, [0, 1])]) fails WrongShares {}
+
+  Shares.common_denominator.answer_next(Integer.from_int(0))
+  expect Ledger(3) fails WrongShares {}
+}
