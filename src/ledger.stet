@@ -112,10 +112,20 @@ fn charges_its_users(entry: Entry) -> Bool {
     and riders.all(child => entry.charges.any(charge => charge.family == child.family))
 }
 
-pub fn total(charges: [Charge]) -> Integer {
+fn total(charges: [Charge]) -> Integer {
   claim result.value() == sum_charged(charges)
 
   var sum = Integer.from_int(0)
   for charge in charges { sum = sum.add(charge.parts) }
   sum
+}
+
+pub fn Entry.charge_for(self, family: FamilyId) -> Integer {
+  total(@charges.filter(charge => charge.family == family))
+}
+
+// Lists the families from the furthest behind to the furthest ahead. Ties keep the order of `ids`.
+pub fn Ledger.furthest_behind_first(self, take ids: List<FamilyId>) -> List<FamilyId> {
+  ids.sort_with((a, b) => @balances[a].compare(@balances[b]) < 0)
+  ids
 }

@@ -1,0 +1,52 @@
+// Says where each family stands, and why.
+import big { Integer }
+import unicode
+import ./ledger { Ledger }
+import ./pool { FamilyId, Pool }
+
+// Writes an amount exactly and in lowest terms, as in "2 1/6", without its sign.
+fn in_trips(parts: Integer, whole: Integer) -> Text {
+  trips = parts.magnitude.div_rem(whole.magnitude) else panic("a trip has no parts")
+  if trips.remainder.is_zero() { return "{trips.quotient}" }
+
+  common = trips.remainder.gcd(whole.magnitude)
+  numerator = trips.remainder.div_rem(common) else panic("a gcd was zero")
+  denominator = whole.magnitude.div_rem(common) else panic("a gcd was zero")
+  fraction = "{numerator.quotient}/{denominator.quotient}"
+  if trips.quotient.is_zero() { fraction } else { "{trips.quotient} {fraction}" }
+}
+
+pub fn standing(balance: Integer, whole: Integer) -> Text {
+  if balance.is_zero() { return "even" }
+  in_trips(balance, whole) + if balance.negative { " behind" } else { " ahead" }
+}
+
+pub fn overview(pool: Pool, ledger: Ledger) -> Text {
+  var rows: List<List<Text>> = [["Family", "Standing", "Drove", "Used", "Shares used"]]
+  everyone = List<FamilyId>.filled_by(pool.families.size, id => id)
+  for id in ledger.furthest_behind_first(everyone) { rows.push(overview_row(pool, ledger, id)) }
+
+  "Standings after {ledger.entries.size.with_noun("trip", "trips")}\n\n"
+    + unicode.format_table(rows, [])
+    + "\nA standing is the trips that a family drove, less its shares of the trips that it used.\n"
+}
+
+fn overview_row(pool: Pool, ledger: Ledger, id: FamilyId) -> List<Text> {
+  var used = Integer.from_int(0), trips_by_share = Map<Integer, Int>()
+  for entry in ledger.entries {
+    share = entry.charge_for(id)
+    if share.is_zero() { continue }
+    used = used.add(share)
+    trips_by_share.increment(share)
+  }
+
+  var shares = trips_by_share.entry_list()
+  shares.sort_with((a, b) => a.key.compare(b.key) > 0)
+  [
+    pool.families[id].name,
+    standing(ledger.balances[id], ledger.whole),
+    "{ledger.entries.count(entry => entry.trip.driver == id)}",
+    in_trips(used, ledger.whole),
+    shares.map(share => "{share.value} × {in_trips(share.key, ledger.whole)}").join(" + "),
+  ]
+}
