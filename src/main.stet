@@ -11,7 +11,8 @@ import ./standings
 data Options { command: Command }
 
 type Command =
-  | standings(file: cli.File)  // show who is behind and who is ahead
+  | standings(file: cli.File)              // show who is behind and who is ahead
+  | explain(file: cli.File, family: Text)  // list the trips behind one family's standing
 
 Options is cli.Cli { command as "COMMAND" }
 
@@ -48,6 +49,13 @@ fn run(command: Command) -> u8 {
     :standings(file) => {
       pool = read_pool(file)
       print(standings.overview(pool, ledger_of(pool)))
+      0
+    }
+    :explain(file, name) => {
+      pool = read_pool(file)
+      family = pool.find_family(name)
+        else fail Failure { exit_code: bad_input, message: "no family is named \"{name}\"" }
+      print(standings.statement(pool, ledger_of(pool), family))
       0
     }
   }

@@ -41,6 +41,31 @@ test "the standings show how each balance comes about" with scenarios {
   expect carpool("standings pool", history) == CommandResult { stdout }
 }
 
+test "a family's standing is explained trip by trip, in order of date" with scenarios {
+  stdout = """
+    Brown: 1/6 behind
+
+    Trip               Driver   Your riders  Earned  Used  Standing
+    mon 2027-01-04 am  Alvarez  Ben          0       1/3   1/3 behind
+    mon 2027-01-04 pm  Alvarez  Ben          0       1/2   5/6 behind
+    tue 2027-01-05 am  Alvarez  Ben          0       1/3   1 1/6 behind
+    tue 2027-01-05 pm  Brown                 1       0     1/6 behind
+
+    """
+
+  expect carpool("explain pool brown", history) == CommandResult { stdout }
+}
+
+test "a family with no trips is told so" with scenarios {
+  expect carpool("explain pool Diallo", history)
+    == CommandResult { stdout: "Diallo: even\n\nThis family hasn't driven or used a trip yet.\n" }
+}
+
+test "a family that isn't in the file is refused" with scenarios {
+  expect carpool("explain pool Ben", history)
+    == CommandResult { exit_code: 2, stderr: "carpool: no family is named \"Ben\"\n" }
+}
+
 test "a mistake in the file is reported with its line" with scenarios {
   expect carpool("standings pool", history + "trip 2027-01-06 am Chen: May")
     == CommandResult { exit_code: 2, stderr: "carpool: pool:9: no child above is named \"May\"\n" }

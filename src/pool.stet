@@ -10,6 +10,8 @@ pub data Family { name: Text, seats: Size? = none, driving: Schedule = Schedule 
 
 pub data Child { name: Text, family: FamilyId }
 
+pub fn names(children: [Child]) -> Text { children.map(child => child.name).join(", ") }
+
 pub data Passenger { child: Child, needs: Schedule = Schedule {} }
 
 // One car on one run.

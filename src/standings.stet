@@ -2,7 +2,7 @@
 import big { Integer }
 import unicode
 import ./ledger { Ledger }
-import ./pool { FamilyId, Pool }
+import ./pool { FamilyId, Pool, names }
 
 // Writes an amount exactly and in lowest terms, as in "2 1/6", without its sign.
 fn in_trips(parts: Integer, whole: Integer) -> Text {
@@ -49,4 +49,33 @@ fn overview_row(pool: Pool, ledger: Ledger, id: FamilyId) -> List<Text> {
     in_trips(used, ledger.whole),
     shares.map(share => "{share.value} × {in_trips(share.key, ledger.whole)}").join(" + "),
   ]
+}
+
+// Lists each trip that a family drove or used, by date, with its standing after each.
+pub fn statement(pool: Pool, ledger: Ledger, id: FamilyId) -> Text {
+  var rows: List<List<Text>> = [["Trip", "Driver", "Your riders", "Earned", "Used", "Standing"]]
+  var balance = Integer.from_int(0)
+  for entry in ledger.entries.sorted_by(entry => (entry.trip.run.date, Int(entry.trip.run.leg))) {
+    trip = entry.trip
+    earned = if trip.driver == id { ledger.whole } else { Integer.from_int(0) }
+    used = entry.charge_for(id)
+    if earned.is_zero() and used.is_zero() { continue }
+
+    balance = balance.add(earned).sub(used)
+    rows.push([
+      "{trip.run.weekday().name} {trip.run}",
+      pool.families[trip.driver].name,
+      names(trip.riders.filter(child => child.family == id)),
+      in_trips(earned, ledger.whole),
+      in_trips(used, ledger.whole),
+      standing(balance, ledger.whole),
+    ])
+  }
+
+  heading = "{pool.families[id].name}: {standing(ledger.balances[id], ledger.whole)}\n\n"
+  if rows.size == 1 {
+    return heading + "This family hasn't driven or used a trip yet.\n"
+  }
+
+  heading + unicode.format_table(rows, [])
 }
