@@ -1,0 +1,78 @@
+// Decides who rides in which car.
+import ./drivers { Offer }
+import ./pool { Child }
+
+pub data Car { offer: Offer, riders: List<Child> }
+
+pub data Seating { cars: List<Car>, stranded: List<Child> }
+
+fn Car.room(self) -> Int { @offer.seats - @riders.size }
+
+pub spec fn seats_given(child: Child, cars: [Car]) -> Int {
+  cars.sum(car => car.riders.count(rider => rider == child))
+}
+
+pub spec fn times_in(child: Child, children: [Child]) -> Int {
+  children.count(each => each == child)
+}
+
+// Drivers take their own children first. If seats run short, the rest go in the order given.
+pub fn arrange(offers: [Offer], children: [Child]) -> Seating {
+  claim result.cars.map(car => car.offer) == offers
+  claim every car in result.cars { car.riders.size <= car.offer.seats }
+
+  // No child is lost, seated twice or made up.
+  claim every child: Child {
+    seats_given(child, result.cars) + times_in(child, result.stranded) == times_in(child, children)
+  }
+
+  claim result.stranded.is_empty()
+    or every car in result.cars { car.riders.size == car.offer.seats }
+
+  var cars = offers.map(offer => Car { offer, riders: [] })
+  var waiting = board(edit cars, children, :own_car)
+  if waiting.size <= cars.sum(car => car.room()) { waiting = largest_families_first(waiting) }
+  stranded = board(edit cars, waiting, :any_car)
+  Seating { cars, stranded }
+}
+
+// Brothers and sisters are likelier to find seats together while the cars are still empty.
+fn largest_families_first(children: [Child]) -> List<Child> {
+  children.sorted_by(
+    child => (-children.count(other => other.family == child.family), child.family)
+  )
+}
+
+type Choice = own_car | any_car
+
+// Returns the children who didn't get a seat.
+fn board(edit cars: [Car], children: [Child], choice: Choice) -> List<Child> {
+  claim every each: Child {
+    seats_given(each, cars) + times_in(each, result)
+      == seats_given(each, old cars) + times_in(each, children)
+  }
+
+  var left = List<Child>()
+  for done, child in children {
+    invariant every each: Child {
+      seats_given(each, cars) + times_in(each, left)
+        == seats_given(each, old cars) + times_in(each, children[..done])
+    }
+
+    found = match choice {
+      :own_car => cars.find_where(car => car.room() > 0 and car.offer.driver == child.family)
+      :any_car => best_car(cars, child, children[done..].count(next => next.family == child.family))
+    }
+
+    if found is some(index) { cars[index].riders.push(child) } else { left.push(child) }
+  }
+
+  left
+}
+
+// Keeps a family together if it can. `party` counts its children who still need a seat.
+fn best_car(cars: [Car], child: Child, party: Size) -> Size? {
+  cars.find_where(car => car.room() > 0 and car.riders.any(rider => rider.family == child.family))
+    else cars.find_where(car => car.room() > 0 and car.room() >= party)
+    else cars.find_where(car => car.room() > 0)
+}

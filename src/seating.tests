@@ -1,0 +1,33 @@
+// Each offer is a family's letter and its seats. Each child is a letter of `children`, which names
+// their family. The result has each car's riders, and then who is left.
+fn seated(offers: [(Str, Int)], children: Str) -> Text {
+  seating = arrange(
+    offers.map(((family, seats)) => Offer { driver: Int(family[0]), seats }),
+    children.bytes.map(letter => Child { name: "{Char(letter)}", family: Int(letter) }),
+  )
+
+  groups = seating.cars.map(car => car.riders) + [seating.stranded]
+  groups.map(group => group.map(child => child.name).join("")).join("|")
+}
+
+test "children ride in their own family's car" {
+  expect seated([("a", 2), ("b", 2)], "bca") == "ac|b|"
+}
+
+test "a family too large for its own car doesn't take another driver's child's seat" {
+  expect seated([("a", 1), ("b", 1)], "aab") == "a|b|a"
+}
+
+test "brothers and sisters stay together where there's room" {
+  expect seated([("a", 2), ("b", 1)], "cdd") == "dd|c|"
+  expect seated([("a", 1), ("b", 2)], "cdd") == "c|dd|"
+}
+
+test "they're split up before anyone is left behind" {
+  expect seated([("a", 2), ("b", 2)], "abcc") == "ac|bc|"
+}
+
+test "if seats run short, the last children are left" {
+  expect seated([("a", 3)], "cbdda") == "acb|dd"
+  expect seated([], "ab") == "ab"
+}
