@@ -15,6 +15,14 @@ pub type Weekday = mon | tue | wed | thu | fri | sat | sun
 
 pub fn Run.weekday(self) -> Weekday { Weekday.all[@date.weekday() - 1] }
 
+// Lists the runs from Monday to Sunday of the week that has this date.
+pub fn week_of(date: Date) -> List<Run> {
+  monday = date.monday()
+  [0, 1, 2, 3, 4, 5, 6]
+    .filter_map(days => monday.plus_days(days))
+    .flat_map(day => Leg.all.map(leg => Run { date: day, leg }))
+}
+
 // A range includes both of its ends.
 pub type Days = weekly(first: Weekday, last: Weekday) | dated(first: Date, last: Date)
 

@@ -47,3 +47,8 @@ test "what isn't a period is refused" {
 
   expect Period.parse(text) is none
 }
+
+test "a week runs from Monday morning to Sunday afternoon, even across a new year" {
+  runs = week_of(Date { year: 2027, month: 1, day: each(1, 3) })
+  expect runs.size == 14 and "{runs[0]}, {runs[13]}" == "2026-12-28 am, 2027-01-03 pm"
+}

@@ -124,8 +124,8 @@ pub fn Entry.charge_for(self, family: FamilyId) -> Integer {
   total(@charges.filter(charge => charge.family == family))
 }
 
-// Lists the families from the furthest behind to the furthest ahead. Ties keep the order of `ids`.
-pub fn Ledger.furthest_behind_first(self, take ids: List<FamilyId>) -> List<FamilyId> {
-  ids.sort_with((a, b) => @balances[a].compare(@balances[b]) < 0)
-  ids
+pub fn Ledger.is_behind(self, family: FamilyId, other: FamilyId) -> Bool {
+  claim result == (@balances[family].value() < @balances[other].value())
+
+  @balances[family].compare(@balances[other]) < 0
 }

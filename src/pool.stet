@@ -29,7 +29,20 @@ pub fn Pool.find_family(self, name: Str) -> FamilyId? {
   @families.find_where(family => unicode.name_key(family.name) == key)
 }
 
+pub fn Pool.trips_on(self, run: Run) -> List<Trip> { @trips.filter(trip => trip.run == run) }
+
+// Leaves out any child whose trip on this run is already recorded.
 pub fn Pool.children_to_drive(self, run: Run) -> List<Child> {
   if @closures.any(closure => closure.covers(run)) { return [] }
-  @passengers.filter(passenger => passenger.needs.includes(run)).map(passenger => passenger.child)
+
+  recorded = @trips_on(run)
+  @passengers
+    .filter(passenger => passenger.needs.includes(run))
+    .map(passenger => passenger.child)
+    .filter(child => not recorded.any(trip => trip.riders.has(child)))
+}
+
+pub fn Pool.is_free_to_drive(self, family: FamilyId, run: Run) -> Bool {
+  @families[family].driving.includes(run)
+    and not @trips.any(trip => trip.run == run and trip.driver == family)
 }

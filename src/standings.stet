@@ -23,8 +23,9 @@ pub fn standing(balance: Integer, whole: Integer) -> Text {
 
 pub fn overview(pool: Pool, ledger: Ledger) -> Text {
   var rows: List<List<Text>> = [["Family", "Standing", "Drove", "Used", "Shares used"]]
-  everyone = List<FamilyId>.filled_by(pool.families.size, id => id)
-  for id in ledger.furthest_behind_first(everyone) { rows.push(overview_row(pool, ledger, id)) }
+  var everyone = List<FamilyId>.filled_by(pool.families.size, id => id)
+  everyone.sort_with((a, b) => ledger.is_behind(a, b))
+  for id in everyone { rows.push(overview_row(pool, ledger, id)) }
 
   "Standings after {ledger.entries.size.with_noun("trip", "trips")}\n\n"
     + unicode.format_table(rows, [])

@@ -1,0 +1,83 @@
+import time { Date }
+import ./calendar
+import ./pool { names }
+import ./pool_file
+
+const three_families = """
+  family A: Ann
+  family B: Ben
+  family C: Cy
+  seats A: 3
+  seats B: 3
+  seats C: 3
+  drives A: mon to fri
+  drives B: mon to fri
+  drives C: mon to fri
+
+  """
+
+// Plans the week of 11 January 2027, with a line for each car and each group left behind.
+fn planned(text: Str) -> List<Text> {
+  pool = pool_file.parse(text)
+  var ledger = Ledger(pool.families.size), lines = List<Text>()
+  ledger.record(pool.trips)
+  for proposal in propose(pool, edit ledger, calendar.week_of(Date {
+    year: 2027,
+    month: 1,
+    day: 11,
+  })) {
+    when = "{proposal.run.weekday().name} {proposal.run.leg.name}"
+    for trip in proposal.trips() {
+      lines.push(
+        "{when} {pool.families[trip.driver].name}: {names(trip.riders.sorted_by(child => child.family))}"
+      )
+    }
+
+    stranded = proposal.seating.stranded
+    if not stranded.is_empty() { lines.push("{when} no ride: {names(stranded)}") }
+  }
+
+  lines
+}
+
+test "the turn moves on within the week" {
+  expect planned(three_families + "needs Ann, Ben, Cy: mon to tue") == [
+    "mon am A: Ann, Ben, Cy",
+    "mon pm B: Ann, Ben, Cy",
+    "tue am C: Ann, Ben, Cy",
+    "tue pm A: Ann, Ben, Cy",
+  ]
+}
+
+test "the family furthest behind drives, unless it's busy" {
+  text = three_families
+    + "needs Ann, Ben: mon am\ntrip 2027-01-04 am A: Ben, Cy\ntrip 2027-01-04 pm A: Cy\n"
+  expect planned(text) == ["mon am C: Ann, Ben"]
+  expect planned(text + "busy C: 2027-01-11 am") == ["mon am B: Ann, Ben"]
+}
+
+test "a tie goes to a family whose child is riding" {
+  expect planned(three_families + "needs Ben, Cy: mon am") == ["mon am B: Ben, Cy"]
+}
+
+test "a second car is added for a fourth child" {
+  expect planned(three_families + "family D: Di\nneeds Ann, Ben, Cy, Di: fri pm")
+    == ["fri pm A: Ann, Cy, Di", "fri pm B: Ben"]
+}
+
+test "children are named if nobody can drive" {
+  expect planned(three_families + "needs Ann, Cy: sat am") == ["sat am no ride: Ann, Cy"]
+}
+
+test "if seats run short, the family furthest behind goes without" {
+  text = three_families
+    + "family D: Di\nneeds Ann, Ben, Cy, Di: sat am\ndrives A: sat\ntrip 2027-01-04 am C: Ben"
+  expect planned(text) == ["sat am A: Ann, Cy, Di", "sat am no ride: Ben"]
+}
+
+test "a recorded trip isn't planned again, and its driver isn't asked twice" {
+  text = three_families
+    + "needs Ann, Ben, Cy: mon am\ntrip 2027-01-04 am C: Ann\ntrip 2027-01-04 pm C: Ann\n"
+  expect planned(text + "trip 2027-01-11 am A: Ann, Ben, Cy").is_empty()
+  expect planned(text + "trip 2027-01-11 am A: Ann, Ben") == ["mon am B: Cy"]
+}
