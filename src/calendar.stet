@@ -15,6 +15,8 @@ pub type Weekday = mon | tue | wed | thu | fri | sat | sun
 
 pub fn Run.weekday(self) -> Weekday { Weekday.all[@date.weekday() - 1] }
 
+pub fn Run.with_weekday(self) -> Text { "{@weekday().name} {self}" }
+
 // Lists the runs from Monday to Sunday of the week that has this date.
 pub fn week_of(date: Date) -> List<Run> {
   monday = date.monday()

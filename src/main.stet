@@ -2,7 +2,12 @@
 import cli
 import io
 import system
+import time { Date }
+import zone
+import ./calendar
 import ./ledger { Ledger, WrongShares }
+import ./plan
+import ./plan_report
 import ./pool { Pool }
 import ./pool_file
 import ./standings
@@ -11,11 +16,18 @@ import ./standings
 data Options { command: Command }
 
 type Command =
+  | plan(file: cli.File, PlanOptions)      // propose next week's drivers
   | standings(file: cli.File)              // show who is behind and who is ahead
   | explain(file: cli.File, family: Text)  // list the trips behind one family's standing
 
-Options is cli.Cli { command as "COMMAND" }
+data PlanOptions {
+  week: Date?,  // plan the week that has this date, such as 2027-01-11
+}
 
+Options is cli.Cli { command as "COMMAND" }
+PlanOptions is cli.Cli { week as "--week DATE" }
+
+const child_has_no_ride: u8 = 1
 const bad_input: u8 = 2
 const broke_down: u8 = 3
 
@@ -43,9 +55,33 @@ fn print(report: Str) {
   }
 }
 
+fn a_week_from_today() -> Date {
+  local = zone.local(system.time_zone()) catch _ {
+    fail Failure { exit_code: bad_input, message: "the time zone is unknown, so give --week" }
+  }
+
+  local.to_local(Clock.now()).date.plus_days(7) else panic("the clock is past the year 9999")
+}
+
+// Returns the exit code.
+fn print_plan(pool: Pool, options: PlanOptions) -> u8 {
+  date = options.week else a_week_from_today()
+  now = ledger_of(pool)
+  var after = copy now
+  proposals = plan.propose(pool, edit after, calendar.week_of(date))
+  print(plan_report.describe(pool, date.monday(), proposals, now, after))
+
+  if proposals.all(proposal => proposal.seating.stranded.is_empty()) {
+    0
+  } else {
+    child_has_no_ride
+  }
+}
+
 // Returns the exit code.
 fn run(command: Command) -> u8 {
   match command {
+    :plan(file, options) => print_plan(read_pool(file), options)
     :standings(file) => {
       pool = read_pool(file)
       print(standings.overview(pool, ledger_of(pool)))

@@ -66,6 +66,65 @@ test "a family that isn't in the file is refused" with scenarios {
     == CommandResult { exit_code: 2, stderr: "carpool: no family is named \"Ben\"\n" }
 }
 
+const next_week = history + """
+  seats Brown: 2
+  seats Chen: 2
+  drives Brown: mon to tue
+  drives Chen: mon
+  needs Ben, Mei: mon to tue am
+  needs Awa: mon to wed am
+
+  """
+
+test "a plan has each car, names who has no ride, and shows where it leaves everyone"
+    with scenarios {
+  stdout = """
+    Plan for the week of 2027-01-11
+
+    Run                Driver   Standing then  Seats   Riders
+    mon 2027-01-11 am  Chen     1 1/6 behind   2 of 2  Mei, Awa
+    mon 2027-01-11 am  Brown    1/6 behind     1 of 2  Ben
+    tue 2027-01-12 am  Brown    1/6 behind     2 of 2  Ben, Awa
+    tue 2027-01-12 am  NO RIDE                         Mei
+    wed 2027-01-13 am  NO RIDE                         Awa
+
+    No ride on tue 2027-01-12 am for Mei: every free car is full.
+    No ride on wed 2027-01-13 am for Awa: no car is free.
+
+    Family   Standing now  Drives  Standing after
+    Chen     1 1/6 behind  1       2/3 behind
+    Brown    1/6 behind    2       1/3 ahead
+    Diallo   even          0       1 behind
+    Alvarez  1 1/3 ahead   0       1 1/3 ahead
+
+    """
+
+  expect carpool("plan pool --week 2027-01-14", next_week) == CommandResult { exit_code: 1, stdout }
+}
+
+test "a plan that seats everyone says so, and shows what's already recorded" with scenarios {
+  text = next_week + "closed: tue to wed\ntrip 2027-01-11 am Alvarez: Awa"
+  result = carpool("plan pool --week 2027-01-11", text)
+  expect result.exit_code == 0
+    and result.stdout.lines()[3..7] == [
+      "mon 2027-01-11 am  Alvarez  (recorded)             Awa",
+      "mon 2027-01-11 am  Chen     1 1/6 behind   2 of 2  Mei, Ben",
+      "",
+      "Every child has a ride.",
+    ]
+}
+
+// The simulated clock starts on Monday 1 March 2027.
+test "the plan is for next week unless a week is given" with scenarios {
+  expect carpool("plan pool", "")
+    == CommandResult { stdout: "Plan for the week of 2027-03-08\n\nNo child needs a ride.\n" }
+}
+
+test "the calendar's first and last weeks can be planned" with scenarios {
+  result = carpool("plan pool --week {each("0000-01-01", "9999-12-31")}", next_week)
+  expect result.stdout.starts_with("Plan for the week of") and result.stderr == ""
+}
+
 test "a mistake in the file is reported with its line" with scenarios {
   expect carpool("standings pool", history + "trip 2027-01-06 am Chen: May")
     == CommandResult { exit_code: 2, stderr: "carpool: pool:9: no child above is named \"May\"\n" }

@@ -21,11 +21,15 @@ pub fn standing(balance: Integer, whole: Integer) -> Text {
   in_trips(balance, whole) + if balance.negative { " behind" } else { " ahead" }
 }
 
+pub fn furthest_behind_first(ledger: Ledger) -> List<FamilyId> {
+  var families = List<FamilyId>.filled_by(ledger.balances.size, id => id)
+  families.sort_with((a, b) => ledger.is_behind(a, b))
+  families
+}
+
 pub fn overview(pool: Pool, ledger: Ledger) -> Text {
   var rows: List<List<Text>> = [["Family", "Standing", "Drove", "Used", "Shares used"]]
-  var everyone = List<FamilyId>.filled_by(pool.families.size, id => id)
-  everyone.sort_with((a, b) => ledger.is_behind(a, b))
-  for id in everyone { rows.push(overview_row(pool, ledger, id)) }
+  for id in furthest_behind_first(ledger) { rows.push(overview_row(pool, ledger, id)) }
 
   "Standings after {ledger.entries.size.with_noun("trip", "trips")}\n\n"
     + unicode.format_table(rows, [])
@@ -64,7 +68,7 @@ pub fn statement(pool: Pool, ledger: Ledger, id: FamilyId) -> Text {
 
     balance = balance.add(earned).sub(used)
     rows.push([
-      "{trip.run.weekday().name} {trip.run}",
+      trip.run.with_weekday(),
       pool.families[trip.driver].name,
       names(trip.riders.filter(child => child.family == id)),
       in_trips(earned, ledger.whole),

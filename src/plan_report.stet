@@ -1,0 +1,78 @@
+// Writes a plan out for the families.
+import time { Date }
+import unicode
+import ./ledger { Ledger }
+import ./plan { Proposal }
+import ./pool { Pool, names }
+import ./standings { standing }
+
+// `now` is the ledger before the week, and `after` is what it will be if the plan is followed.
+pub fn describe(
+  pool: Pool,
+  monday: Date,
+  proposals: [Proposal],
+  now: Ledger,
+  after: Ledger,
+) -> Text {
+  heading = "Plan for the week of {monday}\n\n"
+  rows = proposals.flat_map(proposal => rows_for(pool, proposal, now))
+  if rows.is_empty() { return heading + "No child needs a ride.\n" }
+
+  columns: List<Text> = ["Run", "Driver", "Standing then", "Seats", "Riders"]
+  sections: List<Text> = [
+    heading + unicode.format_table([columns] + rows, []),
+    who_is_stranded(proposals),
+    outlook(pool, now, after),
+  ]
+
+  sections.join("\n")
+}
+
+fn rows_for(pool: Pool, proposal: Proposal, ledger: Ledger) -> List<List<Text>> {
+  when = proposal.run.with_weekday()
+  var rows = List<List<Text>>()
+  for trip in pool.trips_on(proposal.run) {
+    rows.push([when, pool.families[trip.driver].name, "(recorded)", "", names(trip.riders)])
+  }
+
+  for car in proposal.seating.cars {
+    rows.push([
+      when,
+      pool.families[car.offer.driver].name,
+      standing(proposal.balances[car.offer.driver], ledger.whole),
+      "{car.riders.size} of {car.offer.seats}",
+      names(car.riders),
+    ])
+  }
+
+  stranded = proposal.seating.stranded
+  if not stranded.is_empty() { rows.push([when, "NO RIDE", "", "", names(stranded)]) }
+  rows
+}
+
+fn who_is_stranded(proposals: [Proposal]) -> Text {
+  lines = proposals.filter_map(proposal => no_ride_notice(proposal))
+  if lines.is_empty() { "Every child has a ride.\n" } else { lines.join("\n") + "\n" }
+}
+
+fn no_ride_notice(proposal: Proposal) -> Text? {
+  seating = proposal.seating
+  if seating.stranded.is_empty() { return none }
+  reason = if seating.cars.is_empty() { "no car is free" } else { "every free car is full" }
+  "No ride on {proposal.run.with_weekday()} for {names(seating.stranded)}: {reason}."
+}
+
+fn outlook(pool: Pool, now: Ledger, after: Ledger) -> Text {
+  var rows: List<List<Text>> = [["Family", "Standing now", "Drives", "Standing after"]]
+  planned = after.entries[now.entries.size..]
+  for id in standings.furthest_behind_first(now) {
+    rows.push([
+      pool.families[id].name,
+      standing(now.balances[id], now.whole),
+      "{planned.count(entry => entry.trip.driver == id)}",
+      standing(after.balances[id], after.whole),
+    ])
+  }
+
+  unicode.format_table(rows, [])
+}
