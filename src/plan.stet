@@ -38,7 +38,7 @@ fn fill_cars(pool: Pool, ledger: Ledger, run: Run) -> Seating {
   seating.arrange(drivers.choose(queue, children.size), children)
 }
 
-fn offers(pool: Pool, run: Run) -> List<Offer> {
+pub fn offers(pool: Pool, run: Run) -> List<Offer> {
   var found = List<Offer>()
   for driver, family in pool.families {
     if family.seats is some(seats) and pool.is_free_to_drive(driver, run) {

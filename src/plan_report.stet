@@ -21,11 +21,12 @@ pub fn describe(
   columns: List<Text> = ["Run", "Driver", "Standing then", "Seats", "Riders"]
   sections: List<Text> = [
     heading + unicode.format_table([columns] + rows, []),
+    proposals.filter_map(proposal => passed_over_notice(pool, proposal)).join(""),
     who_is_stranded(proposals),
     outlook(pool, now, after),
   ]
 
-  sections.join("\n")
+  sections.filter(section => not section.is_empty()).join("\n")
 }
 
 fn rows_for(pool: Pool, proposal: Proposal, ledger: Ledger) -> List<List<Text>> {
@@ -48,6 +49,21 @@ fn rows_for(pool: Pool, proposal: Proposal, ledger: Ledger) -> List<List<Text>> 
   stranded = proposal.seating.stranded
   if not stranded.is_empty() { rows.push([when, "NO RIDE", "", "", names(stranded)]) }
   rows
+}
+
+// Without this, it would look like a mistake when a family drives out of turn.
+fn passed_over_notice(pool: Pool, proposal: Proposal) -> Text? {
+  cars = proposal.seating.cars
+  balances = proposal.balances
+  passed_over = plan.offers(pool, proposal.run).filter(offer => {
+    offer.seats > 0
+      and not cars.any(car => car.offer == offer)
+      and cars.any(car => balances[offer.driver].compare(balances[car.offer.driver]) < 0)
+  })
+
+  if passed_over.is_empty() { return none }
+  families = passed_over.map(offer => pool.families[offer.driver].name).join(", ")
+  "Passed over on {proposal.run.with_weekday()}, as a larger car is going anyway: {families}.\n"
 }
 
 fn who_is_stranded(proposals: [Proposal]) -> Text {
