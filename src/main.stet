@@ -21,11 +21,12 @@ type Command =
   | explain(file: cli.File, family: Text)  // list the trips behind one family's standing
 
 data PlanOptions {
-  week: Date?,  // plan the week that has this date, such as 2027-01-11
+  week: Date?,     // plan the week that has this date, such as 2027-01-11
+  as_trips: Bool,  // print trip lines, to add to the file once they're driven
 }
 
 Options is cli.Cli { command as "COMMAND" }
-PlanOptions is cli.Cli { week as "--week DATE" }
+PlanOptions is cli.Cli { week as "--week DATE", as_trips as "--as-trips" }
 
 const child_has_no_ride: u8 = 1
 const bad_input: u8 = 2
@@ -69,7 +70,11 @@ fn print_plan(pool: Pool, options: PlanOptions) -> u8 {
   now = ledger_of(pool)
   var after = copy now
   proposals = plan.propose(pool, edit after, calendar.week_of(date))
-  print(plan_report.describe(pool, date.monday(), proposals, now, after))
+  if options.as_trips {
+    print(plan_report.trip_lines(pool, proposals))
+  } else {
+    print(plan_report.describe(pool, date.monday(), proposals, now, after))
+  }
 
   if proposals.all(proposal => proposal.seating.stranded.is_empty()) {
     0

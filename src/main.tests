@@ -123,6 +123,27 @@ test "a plan says why a family that's further behind doesn't drive" with scenari
   ]
 }
 
+test "a plan's trip lines can be added to the file, and give the standings that it foretold"
+    with scenarios {
+  stdout = """
+    trip 2027-01-11 am Chen: Mei, Awa
+    trip 2027-01-11 am Brown: Ben
+    trip 2027-01-12 am Brown: Ben, Awa
+    # No ride on tue 2027-01-12 am for Mei: every free car is full.
+    # No ride on wed 2027-01-13 am for Awa: no car is free.
+
+    """
+
+  expect carpool("plan pool --week 2027-01-11 --as-trips", next_week)
+    == CommandResult { exit_code: 1, stdout }
+
+  rows = carpool("standings pool", next_week + stdout).stdout
+    .lines()[3..7]
+    .map(row => row[..21].trim())
+    .join("|")
+  expect rows == "Diallo   1 behind|Chen     2/3 behind|Brown    1/3 ahead|Alvarez  1 1/3 ahead"
+}
+
 // The simulated clock starts on Monday 1 March 2027.
 test "the plan is for next week unless a week is given" with scenarios {
   expect carpool("plan pool", "")

@@ -92,3 +92,17 @@ fn outlook(pool: Pool, now: Ledger, after: Ledger) -> Text {
 
   unicode.format_table(rows, [])
 }
+
+// Writes the plan as lines for the organizer's file, to be added once the trips have been driven.
+pub fn trip_lines(pool: Pool, proposals: [Proposal]) -> Text {
+  var text = ""
+  for proposal in proposals {
+    for trip in proposal.trips() {
+      text.add("trip {trip.run} {pool.families[trip.driver].name}: {names(trip.riders)}\n")
+    }
+
+    if no_ride_notice(proposal) is some(notice) { text.add("# {notice}\n") }
+  }
+
+  text
+}
