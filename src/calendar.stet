@@ -44,6 +44,11 @@ pub fn Period.covers(self, run: Run) -> Bool {
 pub data Schedule { usual: List<Period> = [], exceptions: List<Period> = [] }
 
 pub fn Schedule.includes(self, run: Run) -> Bool {
+  // An absence or a busy day is never overruled.
+  claim every period in @exceptions {
+    if period.covers(run) { not result }
+  }
+
   @usual.any(period => period.covers(run)) and not @exceptions.any(period => period.covers(run))
 }
 

@@ -17,7 +17,7 @@ pub fn choose(queue: [Offer], child_count: Size) -> List<Offer> {
   claim every driver: FamilyId { cars_of(driver, result) <= cars_of(driver, queue) }
 
   // Seats only run short if every car goes.
-  claim seats_in(result) >= min(child_count, seats_in(queue))
+  claim min(child_count, seats_in(queue)) <= seats_in(result) <= seats_in(queue)
 
   // No car goes that could stay home.
   claim every offer in result { seats_in(result) - offer.seats < child_count }
@@ -38,7 +38,7 @@ pub fn choose(queue: [Offer], child_count: Size) -> List<Offer> {
   // This starts from the back, so that those furthest behind keep their turn if they can.
   for index in reverse 0..chosen.size {
     invariant index <= chosen.size and spare_seats == seats_in(chosen) - child_count
-    invariant seats_in(chosen) >= min(child_count, seats_in(queue))
+    invariant min(child_count, seats_in(queue)) <= seats_in(chosen) <= seats_in(queue)
     invariant every each in chosen { queue.has(each) }
     invariant every driver: FamilyId { cars_of(driver, chosen) <= cars_of(driver, queue) }
     invariant every later in index..chosen.size { chosen[later].seats > spare_seats }

@@ -1,10 +1,10 @@
 // Proposes drivers for a list of runs.
 import big { Integer }
 import ./calendar { Run }
-import ./drivers { Offer, cars_of }
+import ./drivers { Offer, cars_of, seats_in }
 import ./ledger { Ledger }
 import ./pool { Child, FamilyId, Pool, Trip }
-import ./seating { Seating, seats_given, times_in }
+import ./seating { Car, Seating, seats_given, times_in }
 
 // `balances` are the ones that the drivers were chosen by.
 pub data Proposal { run: Run, seating: Seating, balances: List<Integer> }
@@ -13,8 +13,51 @@ pub fn Proposal.trips(self) -> List<Trip> {
   @seating.cars.map(car => Trip { run: @run, driver: car.offer.driver, riders: car.riders })
 }
 
+// Each car belongs to a family that's free, goes once, and holds no more than its seats.
+spec fn uses_free_cars(pool: Pool, run: Run, cars: [Car]) -> Bool {
+  (every car in cars {
+    is_offered(pool, run, car.offer) and car.riders.size <= car.offer.seats
+  }) and every driver: FamilyId { cars_of(driver, cars.map(car => car.offer)) <= 1 }
+}
+
+spec fn is_offered(pool: Pool, run: Run, offer: Offer) -> Bool {
+  offer.driver < pool.families.size
+    and pool.families[offer.driver].seats == offer.seats
+    and pool.is_free_to_drive(offer.driver, run)
+}
+
+// Each child who needs a ride has one seat or is stranded, and no other child is either.
+spec fn accounts_for(children: [Child], seating: Seating) -> Bool {
+  every child: Child {
+    seats_given(child, seating.cars) + times_in(child, seating.stranded)
+      == times_in(child, children)
+  }
+}
+
+// How many children would be left if every free car went full.
+spec fn seats_short(pool: Pool, run: Run) -> Int {
+  max(0, pool.children_to_drive(run).size - seats_in(offers(pool, run)))
+}
+
 // Each run is entered in the ledger before the next is planned, so the turn moves on.
 pub fn propose(pool: Pool, edit ledger: Ledger, runs: [Run]) -> List<Proposal> {
+  claim if succeeds { result.map(proposal => proposal.run) == runs }
+  claim if succeeds {
+    every proposal in result { uses_free_cars(pool, proposal.run, proposal.seating.cars) }
+  }
+
+  claim if succeeds {
+    every proposal in result {
+      accounts_for(pool.children_to_drive(proposal.run), proposal.seating)
+    }
+  }
+
+  claim if succeeds {
+    every proposal in result {
+      proposal.seating.stranded.size == seats_short(pool, proposal.run)
+    }
+  }
+
   var proposals = List<Proposal>()
   for run in runs {
     proposal = Proposal { run, seating: fill_cars(pool, ledger, run), balances: ledger.balances }
@@ -26,6 +69,10 @@ pub fn propose(pool: Pool, edit ledger: Ledger, runs: [Run]) -> List<Proposal> {
 }
 
 fn fill_cars(pool: Pool, ledger: Ledger, run: Run) -> Seating {
+  claim uses_free_cars(pool, run, result.cars)
+  claim accounts_for(pool.children_to_drive(run), result)
+  claim result.stranded.size == seats_short(pool, run)
+
   // If seats run short, they go to the families furthest ahead.
   var children = pool.children_to_drive(run)
   children.sort_with((a, b) => ledger.is_behind(b.family, a.family))
@@ -39,6 +86,14 @@ fn fill_cars(pool: Pool, ledger: Ledger, run: Run) -> Seating {
 }
 
 pub fn offers(pool: Pool, run: Run) -> List<Offer> {
+  claim every offer in result { is_offered(pool, run, offer) }
+  claim every driver: FamilyId { cars_of(driver, result) <= 1 }
+  claim every driver, family in pool.families {
+    if family.seats is some(seats) and pool.is_free_to_drive(driver, run) {
+      result.has(Offer { driver, seats })
+    }
+  }
+
   var found = List<Offer>()
   for driver, family in pool.families {
     if family.seats is some(seats) and pool.is_free_to_drive(driver, run) {

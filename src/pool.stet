@@ -33,6 +33,13 @@ pub fn Pool.trips_on(self, run: Run) -> List<Trip> { @trips.filter(trip => trip.
 
 // Leaves out any child whose trip on this run is already recorded.
 pub fn Pool.children_to_drive(self, run: Run) -> List<Child> {
+  claim every passenger in @passengers {
+    not passenger.needs.includes(run)
+      or result.has(passenger.child)
+      or (any closure in @closures { closure.covers(run) })
+      or (any trip in @trips { trip.run == run and trip.riders.has(passenger.child) })
+  }
+
   if @closures.any(closure => closure.covers(run)) { return [] }
 
   recorded = @trips_on(run)

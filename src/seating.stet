@@ -1,5 +1,5 @@
 // Decides who rides in which car.
-import ./drivers { Offer }
+import ./drivers { Offer, seats_in }
 import ./pool { Child }
 
 pub data Car { offer: Offer, riders: List<Child> }
@@ -7,6 +7,8 @@ pub data Car { offer: Offer, riders: List<Child> }
 pub data Seating { cars: List<Car>, stranded: List<Child> }
 
 fn Car.room(self) -> Int { @offer.seats - @riders.size }
+
+spec fn room_in(cars: [Car]) -> Int { cars.sum(car => car.offer.seats - car.riders.size) }
 
 pub spec fn seats_given(child: Child, cars: [Car]) -> Int {
   cars.sum(car => car.riders.count(rider => rider == child))
@@ -28,6 +30,8 @@ pub fn arrange(offers: [Offer], children: [Child]) -> Seating {
 
   claim result.stranded.is_empty()
     or every car in result.cars { car.riders.size == car.offer.seats }
+
+  claim result.stranded.size == max(0, children.size - seats_in(offers))
 
   var cars = offers.map(offer => Car { offer, riders: [] })
   var waiting = board(edit cars, children, :own_car)
@@ -52,12 +56,16 @@ fn board(edit cars: [Car], children: [Child], choice: Choice) -> List<Child> {
       == seats_given(each, old cars) + times_in(each, children)
   }
 
+  claim room_in(cars) - result.size == room_in(old cars) - children.size
+
   var left = List<Child>()
   for done, child in children {
     invariant every each: Child {
       seats_given(each, cars) + times_in(each, left)
         == seats_given(each, old cars) + times_in(each, children[..done])
     }
+
+    invariant room_in(cars) - left.size == room_in(old cars) - done
 
     found = match choice {
       :own_car => cars.find_where(car => car.room() > 0 and car.offer.driver == child.family)
