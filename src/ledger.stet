@@ -1,7 +1,7 @@
 // Keeps each family's credit or debt. Python divides the trips, and nothing can be proved about
 // Python, so each of its answers is checked here before it changes a balance.
 import big { Integer }
-import ./pool { FamilyId, Trip }
+import ./pool { Family, FamilyId, Trip }
 import ./shares { Share, Shares }
 
 pub data Charge { family: FamilyId, parts: Integer }
@@ -46,14 +46,14 @@ spec fn charged_to(family: Int, charges: [Charge]) -> Int {
 
 pub data WrongShares {}
 
-pub fn Ledger.new(family_count: Size) -> Ledger {
+pub fn Ledger.new(families: [Family]) -> Ledger {
   claim if succeeds {
-    result.balances.size == family_count and result.entries.is_empty()
+    result.balances.size == families.size and result.entries.is_empty()
   }
 
-  whole = Shares.common_denominator(family_count)
+  whole = Shares.common_denominator(families.size)
   if whole.sign() <= 0 { fail WrongShares {} }
-  Ledger { whole, balances: List.filled(family_count, Integer.from_int(0)), entries: [] }
+  Ledger { whole, balances: List.filled(families.size, Integer.from_int(0)), entries: [] }
 }
 
 // Credits each driver with one trip, and charges it to the families whose children rode.

@@ -2,6 +2,10 @@ import time { Date }
 import ./calendar { Run }
 import ./pool { Child }
 
+fn ledger_for(family_count: u8) -> Ledger {
+  Ledger(List.filled(family_count, Family { name: "family" }))
+}
+
 // `riders` has the family of each child in the car.
 fn trip_by(driver: FamilyId, riders: [Int]) -> Trip {
   Trip {
@@ -13,7 +17,7 @@ fn trip_by(driver: FamilyId, riders: [Int]) -> Trip {
 
 // With three families, a trip has six parts.
 fn sixths_after(trips: [Trip]) -> Text {
-  var ledger = Ledger(3)
+  var ledger = ledger_for(3)
   ledger.record(trips)
   expect ledger.whole.to_int() == 6
   ledger.balances.map(balance => "{balance}").join(" ")
@@ -36,7 +40,7 @@ test "a driver pays nothing if their children stayed home, and gains nothing by 
 }
 
 test "shares stay exact when their common denominator outgrows an Int" {
-  var ledger = Ledger(60), riders = List<Int>(), sum = Integer.from_int(0)
+  var ledger = ledger_for(60), riders = List<Int>(), sum = Integer.from_int(0)
   for family in 0..60 {
     riders.push(family)
     ledger.record([trip_by(0, riders)])
@@ -49,7 +53,7 @@ test "shares stay exact when their common denominator outgrows an Int" {
 
 // Each share is a family, a numerator and a denominator, for a trip that families 0 and 1 used.
 fn accepts(answer: [(Int, Int, Int)]) -> Bool {
-  var ledger = Ledger(3)
+  var ledger = ledger_for(3)
   division =
     answer.map(((family, numerator, denominator)) => Share { family, numerator, denominator })
   Shares.divide.answer_next([division])
@@ -72,10 +76,10 @@ test "a wrong answer from Python is refused, and changes nothing" {
 }
 
 test "an answer that skips a trip, or has no parts in a trip, is refused" {
-  var ledger = Ledger(3)
+  var ledger = ledger_for(3)
   Shares.divide.answer_next([])
   expect ledger.record([trip_by(0, [0, 1])]) fails WrongShares {}
 
   Shares.common_denominator.answer_next(Integer.from_int(0))
-  expect Ledger(3) fails WrongShares {}
+  expect ledger_for(3) fails WrongShares {}
 }

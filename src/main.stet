@@ -45,7 +45,7 @@ fn read_pool(file: cli.File) -> Pool {
 }
 
 fn ledger_of(pool: Pool) -> Ledger {
-  var ledger = Ledger(pool.families.size)
+  var ledger = Ledger(pool.families)
   ledger.record(pool.trips)
   ledger
 }

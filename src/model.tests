@@ -90,7 +90,7 @@ fn World.fairest_drivers(self, slot: Int) -> List<Int> {
 test "a week's plan and its balances agree with the model" (seed: u64) {
   var world = random_world(seed)
   pool = pool_file.parse(world.text)
-  var ledger = Ledger(5)
+  var ledger = Ledger(pool.families)
   ledger.record(pool.trips)
   proposals =
     plan.propose(pool, edit ledger, calendar.week_of(Date { year: 2027, month: 1, day: 11 }))

@@ -19,7 +19,7 @@ const three_families = """
 // Plans the week of 11 January 2027, with a line for each car and each group left behind.
 fn planned(text: Str) -> List<Text> {
   pool = pool_file.parse(text)
-  var ledger = Ledger(pool.families.size), lines = List<Text>()
+  var ledger = Ledger(pool.families), lines = List<Text>()
   ledger.record(pool.trips)
   for proposal in propose(pool, edit ledger, calendar.week_of(Date {
     year: 2027,
