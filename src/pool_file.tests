@@ -55,6 +55,8 @@ fn complaint(line: Str) -> Text {
 
 test complaint {
   "car Brown: 3"                       => "a line has to start with one of: family, seats, drives, busy, needs, away, closed, trip"
+  ": Ben"                              => "a line has to start with one of: family, seats, drives, busy, needs, away, closed, trip"
+  "trip 2027-01-05 Brown: Ben"         => `expected a line like "trip 2027-01-04 am Alvarez: Ana, Ben"`
   "family Chen"                        => `expected a line like "family Alvarez: Ana, Luis"`
   "family: Mei"                        => `expected a line like "family Alvarez: Ana, Luis"`
   "family Chen: Mei,"                  => `expected a line like "family Alvarez: Ana, Luis"`

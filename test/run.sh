@@ -33,3 +33,22 @@ expect_text err 'no such file or folder'
 
 expect_exit 0 "$PROGRAM" --help
 expect_text out usage
+
+expect_exit 2 "$PROGRAM" plan pool --week soon
+expect_text err '--week'
+
+echo 'needs Ben: mon am' >> pool
+expect_exit 1 "$PROGRAM" plan pool --week 2027-01-11
+expect_text out 'No ride on mon 2027-01-11 am for Ben'
+
+printf 'seats Chen: 2\ndrives Chen: mon\n' >> pool
+expect_exit 0 "$PROGRAM" plan pool
+expect_text out 'Every child has a ride.'
+
+# This time zone has no rules to find.
+expect_exit 2 env TZ=Nowhere/Town "$PROGRAM" plan pool
+expect_text err 'give --week'
+
+if [ -w /dev/full ]; then
+  expect_exit 3 sh -c '"$0" standings pool > /dev/full' "$PROGRAM"
+fi

@@ -1,0 +1,91 @@
+#!/usr/bin/env python3
+"""Runs the built program, $PROGRAM, through a school year and on a very large file."""
+
+import os
+import random
+import re
+import subprocess
+from collections import Counter
+from datetime import date, timedelta
+from fractions import Fraction
+from pathlib import Path
+
+
+def carpool(command, lines, *options):
+    Path("pool").write_text("\n".join(lines))
+    arguments = [os.environ["PROGRAM"], command, "pool", *options]
+    return subprocess.run(arguments, check=True, stdout=subprocess.PIPE, encoding="utf-8").stdout
+
+
+def printed_standings(lines):
+    standings = {}
+    for row in carpool("standings", lines).splitlines()[3:-2]:
+        family, standing = re.split(" {2,}", row)[:2]
+        *amount, side = standing.split()
+        standings[family] = sum(map(Fraction, amount)) * (-1 if side == "behind" else 1)
+    return standings
+
+
+def checked_standings(lines):
+    """Works the standings out again from the trip lines. A child's name starts with their family's."""
+    expected = Counter()
+    for line in lines:
+        if trip := re.fullmatch(r"trip \S+ [ap]m (\w+): (.*)", line):
+            users = {child.split("-")[0] for child in trip[2].split(", ")}
+            expected[trip[1]] += 1
+            for family in users:
+                expected[family] -= Fraction(1, len(users))
+
+    printed = printed_standings(lines)
+    assert printed == dict(expected), (printed, expected)
+    assert sum(printed.values()) == 0
+    return printed
+
+
+def following_the_plan_keeps_a_year_fair():
+    rng = random.Random(1)
+    habits = {"A": "mon to fri", "B": "mon to fri am", "C": "mon, wed, fri", "D": "tue, thu", "E": "mon to fri pm"}
+    lines = []
+    for family, habit in habits.items():
+        lines += [
+            f"family {family}: {family}-1",
+            f"seats {family}: {2 if family in 'BE' else 4}",
+            f"drives {family}: mon to fri",
+            f"needs {family}-1: {habit}",
+        ]
+
+    for week in range(40):
+        monday = date(2027, 1, 4) + timedelta(weeks=week)
+        lines.append(f"away {rng.choice('ABCDE')}-1: {monday + timedelta(rng.randrange(5))}")
+        lines.append(f"busy {rng.choice('ABCDE')}: {monday + timedelta(rng.randrange(5))}")
+        lines += carpool("plan", lines, "--week", str(monday), "--as-trips").splitlines()
+        standings = checked_standings(lines)
+        assert all(abs(standing) <= 2 for standing in standings.values()), (monday, standings)
+
+
+def a_large_pool_with_a_long_history_stays_exact():
+    rng = random.Random(2)
+    families = [f"F{number}" for number in range(60)]
+    children = [f"{family}-{number}" for family in families for number in (1, 2)]
+    lines = []
+    for family in families:
+        lines += [
+            f"family {family}: {family}-1, {family}-2",
+            f"seats {family}: {rng.randint(2, 7)}",
+            f"drives {family}: mon to fri",
+            f"needs {family}-1, {family}-2: mon to fri",
+        ]
+
+    for day in range(20_000):
+        riders = ", ".join(rng.sample(children, rng.randint(1, 12)))
+        lines.append(f"trip {date(1970, 1, 1) + timedelta(day)} am {rng.choice(families)}: {riders}")
+
+    checked_standings(lines)
+    assert "Every child has a ride." in carpool("plan", lines, "--week", "2027-01-11")
+
+    statement = carpool("explain", lines, "F7").splitlines()
+    assert statement[-1].endswith("  " + statement[0].removeprefix("F7: "))
+
+
+following_the_plan_keeps_a_year_fair()
+a_large_pool_with_a_long_history_stays_exact()
