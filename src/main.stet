@@ -71,7 +71,7 @@ fn print_plan(pool: Pool, options: PlanOptions) -> u8 {
   var after = copy now
   proposals = plan.propose(pool, edit after, calendar.week_of(date))
   if options.as_trips {
-    print(plan_report.trip_lines(pool, proposals))
+    print(plan_report.trip_lines(pool, date.monday(), proposals))
   } else {
     print(plan_report.describe(pool, date.monday(), proposals, now, after))
   }

@@ -126,6 +126,7 @@ test "a plan says why a family that's further behind doesn't drive" with scenari
 test "a plan's trip lines can be added to the file, and give the standings that it foretold"
     with scenarios {
   stdout = """
+    # The week of 2027-01-11.
     trip 2027-01-11 am Chen: Mei, Awa
     trip 2027-01-11 am Brown: Ben
     trip 2027-01-12 am Brown: Ben, Awa
@@ -137,7 +138,7 @@ test "a plan's trip lines can be added to the file, and give the standings that 
   expect carpool("plan pool --week 2027-01-11 --as-trips", next_week)
     == CommandResult { exit_code: 1, stdout }
 
-  rows = carpool("standings pool", next_week + stdout).stdout
+  rows = carpool("standings pool", next_week + "# No newline here" + stdout).stdout
     .lines()[3..7]
     .map(row => row[..21].trim())
     .join("|")

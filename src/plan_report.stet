@@ -94,8 +94,9 @@ fn outlook(pool: Pool, now: Ledger, after: Ledger) -> Text {
 }
 
 // Writes the plan as lines for the organizer's file, to be added once the trips have been driven.
-pub fn trip_lines(pool: Pool, proposals: [Proposal]) -> Text {
-  var text = ""
+pub fn trip_lines(pool: Pool, monday: Date, proposals: [Proposal]) -> Text {
+  // Starting with a comment makes it safe to append this to a file whose last line has no newline.
+  var text = "# The week of {monday}.\n"
   for proposal in proposals {
     for trip in proposal.trips() {
       text.add("trip {trip.run} {pool.families[trip.driver].name}: {names(trip.riders)}\n")
