@@ -18,3 +18,21 @@
 4. Nobody is asked to drive when they can't, or to drive two cars at once.
 5. Every child who needs a ride gets one seat or is named, and is named only if no seat is left.
 6. The families furthest behind drive first, and no car goes that could stay home.
+
+## Other rules
+- `busy`, `away` and `closed` always win over `drives` and `needs`, whatever their order.
+- A family may be asked to drive when its own children aren't riding, and then earns the whole trip.
+- Each planned run counts toward the standings that the next run is chosen by.
+- Of families that are level, one whose child is riding drives first, and then the first in the file.
+- Children ride in their own family's car if it's going and has room. Brothers and sisters are kept
+  together where that's easy, but are split up before a seat is left empty.
+- If seats run short, the drivers' children get them first, and then those of the families furthest
+  ahead. So one child of a family may have a seat while another is named as having none.
+- Every `trip` line counts, whatever its date. It isn't checked against seats or availability, which
+  may have changed since, but a child can't be in two trips on one run.
+- A trip that's already recorded in the planned week stands. Its children and its driver are left
+  out of that run's plan, and nobody is added to its car.
+- A week runs from Monday to Sunday, and "next week" goes by the computer's time zone.
+- Names ignore case, and no two families or two children may share one.
+- A family has one car. With no `seats` line, or with 0 seats, it's never asked to drive.
+- The first mistake in the file stops the command, and is reported with its line.
