@@ -96,6 +96,10 @@ pub fn offers(pool: Pool, run: Run) -> List<Offer> {
 
   var found = List<Offer>()
   for driver, family in pool.families {
+    invariant every id: FamilyId {
+      cars_of(id, found) <= if id < driver { 1 } else { 0 }
+    }
+
     if family.seats is some(seats) and pool.is_free_to_drive(driver, run) {
       found.push(Offer { driver, seats })
     }
