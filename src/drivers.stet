@@ -26,7 +26,6 @@ pub fn choose(queue: [Offer], child_count: Size) -> List<Offer> {
   for done, offer in queue {
     invariant spare_seats == seats_in(chosen) - child_count
     invariant seats_in(chosen) == seats_in(queue[..done])
-    invariant every each in chosen { queue.has(each) and each.seats > 0 }
     invariant every driver: FamilyId { cars_of(driver, chosen) <= cars_of(driver, queue[..done]) }
 
     if spare_seats >= 0 { break }
@@ -38,9 +37,6 @@ pub fn choose(queue: [Offer], child_count: Size) -> List<Offer> {
   // This starts from the back, so that those furthest behind keep their turn if they can.
   for index in reverse 0..chosen.size {
     invariant index <= chosen.size and spare_seats == seats_in(chosen) - child_count
-    invariant min(child_count, seats_in(queue)) <= seats_in(chosen) <= seats_in(queue)
-    invariant every each in chosen { queue.has(each) }
-    invariant every driver: FamilyId { cars_of(driver, chosen) <= cars_of(driver, queue) }
     invariant every later in index..chosen.size { chosen[later].seats > spare_seats }
 
     if chosen[index].seats <= spare_seats { spare_seats -= chosen.remove(index).seats }

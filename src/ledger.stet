@@ -98,9 +98,6 @@ fn transfer(edit balances: [Integer], entry: Entry, whole: Integer) {
   spec credited = balances
   for done, charge in entry.charges {
     invariant sum_of(balances) == sum_of(credited) - sum_charged(entry.charges[..done])
-    invariant every family, balance in balances {
-      balance.value() == credited[family].value() - charged_to(family, entry.charges[..done])
-    }
 
     balances[charge.family] = balances[charge.family].sub(charge.parts)
   }

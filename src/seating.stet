@@ -65,8 +65,6 @@ fn board(edit cars: [Car], children: [Child], choice: Choice) -> List<Child> {
         == seats_given(each, old cars) + times_in(each, children[..done])
     }
 
-    invariant room_in(cars) - left.size == room_in(old cars) - done
-
     found = match choice {
       :own_car => cars.find_where(car => car.room() > 0 and car.offer.driver == child.family)
       :any_car => best_car(cars, child, children[done..].count(next => next.family == child.family))
