@@ -49,6 +49,11 @@ pub fn Schedule.includes(self, run: Run) -> Bool {
     if period.covers(run) { not result }
   }
 
+  // Nothing else takes a usual run away.
+  claim result
+    or (every period in @usual { not period.covers(run) })
+    or (any period in @exceptions { period.covers(run) })
+
   @usual.any(period => period.covers(run)) and not @exceptions.any(period => period.covers(run))
 }
 

@@ -39,6 +39,12 @@ spec fn seats_short(pool: Pool, run: Run) -> Int {
   max(0, pool.children_to_drive(run).size - seats_in(offers(pool, run)))
 }
 
+spec fn needs_every_car(child_count: Int, cars: [Car]) -> Bool {
+  every car in cars {
+    seats_in(cars.map(each => each.offer)) - car.offer.seats < child_count
+  }
+}
+
 // Each run is entered in the ledger before the next is planned, so the turn moves on.
 pub fn propose(pool: Pool, edit ledger: Ledger, runs: [Run]) -> List<Proposal> {
   claim if succeeds { result.map(proposal => proposal.run) == runs }
@@ -58,6 +64,12 @@ pub fn propose(pool: Pool, edit ledger: Ledger, runs: [Run]) -> List<Proposal> {
     }
   }
 
+  claim if succeeds {
+    every proposal in result {
+      needs_every_car(pool.children_to_drive(proposal.run).size, proposal.seating.cars)
+    }
+  }
+
   var proposals = List<Proposal>()
   for run in runs {
     proposal = Proposal { run, seating: fill_cars(pool, ledger, run), balances: ledger.balances }
@@ -72,6 +84,7 @@ fn fill_cars(pool: Pool, ledger: Ledger, run: Run) -> Seating {
   claim uses_free_cars(pool, run, result.cars)
   claim accounts_for(pool.children_to_drive(run), result)
   claim result.stranded.size == seats_short(pool, run)
+  claim needs_every_car(pool.children_to_drive(run).size, result.cars)
 
   // If seats run short, they go to the families furthest ahead.
   var children = pool.children_to_drive(run)

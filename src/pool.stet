@@ -50,6 +50,13 @@ pub fn Pool.children_to_drive(self, run: Run) -> List<Child> {
 }
 
 pub fn Pool.is_free_to_drive(self, family: FamilyId, run: Run) -> Bool {
+  // Nobody is free at a time that they didn't offer, or took back, or are already driving.
+  spec driving = @families[family].driving
+  claim result
+    == ((any period in driving.usual { period.covers(run) })
+      and (every period in driving.exceptions { not period.covers(run) })
+      and (every trip in @trips { trip.run != run or trip.driver != family }))
+
   @families[family].driving.includes(run)
     and not @trips.any(trip => trip.run == run and trip.driver == family)
 }
