@@ -37,6 +37,8 @@ pub fn choose(queue: [Offer], child_count: Size) -> List<Offer> {
   // This starts from the back, so that those furthest behind keep their turn if they can.
   for index in reverse 0..chosen.size {
     invariant index <= chosen.size and spare_seats == seats_in(chosen) - child_count
+
+    // Spare seats only get fewer, so a car that was needed when it was looked at stays needed.
     invariant every later in index..chosen.size { chosen[later].seats > spare_seats }
 
     if chosen[index].seats <= spare_seats { spare_seats -= chosen.remove(index).seats }
