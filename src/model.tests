@@ -7,28 +7,86 @@ import ./ledger { Ledger }
 import ./plan
 import ./pool_file
 
-// A slot is one of the 14 runs of the week of 11 January 2027.
+// A slot is one of the 14 runs of the week of 11 January 2027. A family's or a child's slots are
+// those that are still to be planned.
 data ModelFamily { seats: Int, free_slots: List<Int>, sixtieths: Int = 0 }
 data ModelChild { name: Text, family: Int, slots: List<Int> }
 
 // `text` says the same as the other fields, as the organizer would write it.
 data World { families: List<ModelFamily> = [], children: List<ModelChild> = [], text: Text = "" }
 
-const day_names: List<Text> = ["mon", "tue", "wed", "thu", "fri", "sat", "sun"]
+// What follows a line's colon, and the slots that it covers.
+data Times { text: Text, slots: List<Int> }
 
-// Writes lines for a weekly habit and its exceptions, and returns the slots that are left.
-fn World.add_schedule(edit self, edit rng: random.Rng, usual: Str, exception: Str) -> List<Int> {
-  var slots = List<Int>()
-  for slot in 0..14 {
-    leg = if slot % 2 == 0 { "am" } else { "pm" }
-    is_usual = rng.below(3) > 0
-    is_excepted = rng.below(6) == 0
-    if is_usual { @text.add("{usual}: {day_names[slot / 2]} {leg}\n") }
-    if is_excepted { @text.add("{exception}: 2027-01-{11 + slot / 2} {leg}\n") }
-    if is_usual and not is_excepted { slots.push(slot) }
+const day_names: List<Text> = ["mon", "tue", "wed", "thu", "fri", "sat", "sun"]
+const leg_names: List<Text> = ["am", "pm"]
+const all_slots = List<Int>.filled_by(14, slot => slot)
+
+// Day 0 is the planned week's Monday.
+fn date_of(day: Int) -> Text { "2027-01-{(11 + day).zero_pad(2)}" }
+
+// Draws a day or a range of days, one way or both. Dates may lie outside the planned week.
+fn random_period(edit rng: random.Rng, max_days: Int) -> Times {
+  is_weekly = rng.below(2) == 0
+  last = if is_weekly { rng.below(7) } else { rng.below(11) - 2 }
+  first = max(last - rng.below(max_days), if is_weekly { 0 } else { -10 })
+  ends = [first, last].map(day => if is_weekly { day_names[day] } else { date_of(day) })
+  days = if first == last { ends[0] } else { ends.join(" to ") }
+
+  slots = all_slots.filter(slot => first <= slot / 2 <= last)
+  if rng.below(2) == 0 { return Times { text: days, slots } }
+  leg = rng.below(2)
+  Times { text: "{days} {leg_names[leg]}", slots: slots.filter(slot => slot % 2 == leg) }
+}
+
+// Writes a line that lists `count` periods, unless that's none, and returns the slots they cover.
+fn World.add_line(
+  edit self,
+  edit rng: random.Rng,
+  head: Str,
+  count: Int,
+  max_days: Int,
+) -> List<Int> {
+  var periods = List<Times>()
+  for _ in 0..count { periods.push(random_period(edit rng, max_days)) }
+  if count > 0 {
+    @text.add("{head}: {periods.map(period => period.text).join(", ")}\n")
   }
 
-  slots
+  periods.flat_map(period => period.slots)
+}
+
+// Writes two lines of habits with their exceptions in between, and returns the slots that are left.
+fn World.add_schedule(edit self, edit rng: random.Rng, usual: Str, exception: Str) -> List<Int> {
+  counts = [rng.below(4), rng.below(3), rng.below(4)]
+  above = @add_line(edit rng, usual, counts[0], max_days: 12)
+  excepted = @add_line(edit rng, exception, counts[1], max_days: 2)
+  below = @add_line(edit rng, usual, counts[2], max_days: 12)
+  all_slots.filter(slot => (above.has(slot) or below.has(slot)) and not excepted.has(slot))
+}
+
+fn World.add_family(edit self, edit rng: random.Rng, closed_slots: [Int]) {
+  family = @families.size
+  names = List<Text>.filled_by(1 + rng.below(3), index => "Child {family}.{index}")
+  @text.add("family F{family}: {names.join(", ")}\n")
+
+  if rng.below(6) == 0 {
+    @families.push(ModelFamily { seats: 0, free_slots: [] })
+  } else {
+    seats = rng.below(7)
+    @text.add("seats F{family}: {seats}\n")
+    free_slots = @add_schedule(edit rng, "drives F{family}", "busy F{family}")
+    @families.push(ModelFamily { seats, free_slots })
+  }
+
+  for name in names {
+    slots = @add_schedule(edit rng, "needs {name}", "away {name}")
+    @children.push(ModelChild {
+      name,
+      family,
+      slots: slots.filter(slot => not closed_slots.has(slot)),
+    })
+  }
 }
 
 fn World.drive(edit self, driver: Int, riders: [Text]) {
@@ -37,32 +95,38 @@ fn World.drive(edit self, driver: Int, riders: [Text]) {
   for user in users { @families[user].sixtieths -= 60 / users.size }
 }
 
-fn random_world(seed: u64) -> World {
-  var rng = random.new(seed), world = World {}
-  for family in 0..5 {
-    names = List<Text>.filled_by(1 + rng.below(3), index => "Child {family}.{index}")
-    seats = rng.below(7)
-    world.text.add("family F{family}: {names.join(", ")}\nseats F{family}: {seats}\n")
-    free_slots = world.add_schedule(edit rng, "drives F{family}", "busy F{family}")
-    world.families.push(ModelFamily { seats, free_slots })
-    for name in names {
-      slots = world.add_schedule(edit rng, "needs {name}", "away {name}")
-      world.children.push(ModelChild { name, family, slots })
-    }
+// Records up to two trips on one run, whatever the seats and schedules say. A slot below 0 or
+// above 13 is in another week.
+fn World.add_trips(edit self, edit rng: random.Rng, slot: Int) {
+  when = "{date_of(slot.floor_div(2))} {leg_names[slot.floor_mod(2)]}"
+  var cars = [List<Text>(), List<Text>()]
+  for edit child in @children {
+    car = rng.below(5)
+    if car >= cars.size { continue }
+    cars[car].push(child.name)
+    child.slots.retain(other => other != slot)
   }
 
-  for day in 10..10 + rng.below(10) {
-    var riders = List<Text>()
-    for child in world.children {
-      if rng.below(3) == 0 { riders.push(child.name) }
-    }
-
+  for riders in cars {
     if riders.is_empty() { continue }
     driver = rng.below(5)
-    world.text.add("trip 2026-12-{day} am F{driver}: {riders.join(", ")}\n")
-    world.drive(driver, riders)
+    @text.add("trip {when} F{driver}: {riders.join(", ")}\n")
+    @families[driver].free_slots.retain(other => other != slot)
+    @drive(driver, riders)
   }
+}
 
+fn random_world(seed: u64) -> World {
+  var rng = random.new(seed), world = World {}
+  closure_count = rng.below(3)
+  closed_slots = world.add_line(edit rng, "closed", closure_count, max_days: 2)
+  for _ in 0..5 { world.add_family(edit rng, closed_slots) }
+
+  // The trips are from the week before to the week after. Few or none leave families level.
+  var slots = List<Int>.filled_by(42, index => index - 14)
+  rng.shuffle(edit slots)
+  trip_slots = slots.first_items(rng.below(10))
+  for slot in trip_slots { world.add_trips(edit rng, slot) }
   world
 }
 
@@ -117,4 +181,13 @@ test "a week's plan and its balances agree with the model" (seed: u64) {
   expect ledger.balances.map(balance => "{balance}")
     == world.families.map(family => "{family.sixtieths}")
   expect world.families.sum(family => family.sixtieths) == 0
+}
+
+// The test above would go on passing if the carpools stopped having one of these.
+test "the generated carpools have every kind of line" {
+  texts = List<Text>.filled_by(20, seed => random_world(u64(seed)).text)
+  sample =
+    each("closed: ", "busy ", "away ", " to fri", " to 2027", "trip 2027-01-13", "seats F2: 0")
+  expect texts.any(text => text.contains(sample))
+  expect texts.any(text => not text.contains("seats F0"))
 }
