@@ -151,6 +151,28 @@ fn World.fairest_drivers(self, slot: Int) -> List<Int> {
   panic("all the cars together seat too few")
 }
 
+// Lists those who need a ride by their right to a seat: the children who fit in their own family's
+// car, the drivers' other children, and then the rest. The furthest ahead come first in each group.
+fn World.first_to_be_seated(self, slot: Int, drivers: [Int]) -> List<Text> {
+  going = @children.filter(child => child.slots.has(slot))
+  going
+    .sorted_by(child => {
+      family = @families[child.family]
+      siblings_before =
+        going.count(other => other.family == child.family and other.name < child.name)
+      group = if not drivers.has(child.family) {
+        2
+      } else if siblings_before < family.seats {
+        0
+      } else {
+        1
+      }
+
+      (group, -family.sixtieths)
+    })
+    .map(child => child.name)
+}
+
 test "a week's plan and its balances agree with the model" (seed: u64) {
   var world = random_world(seed)
   pool = pool_file.parse(world.text)
@@ -164,16 +186,23 @@ test "a week's plan and its balances agree with the model" (seed: u64) {
     expect proposal.balances.map(balance => "{balance}")
       == world.families.map(family => "{family.sixtieths}")
     trips = proposal.trips()
-    expect trips.map(trip => Int(trip.driver)) == world.fairest_drivers(slot)
+    drivers = world.fairest_drivers(slot)
+    expect trips.map(trip => Int(trip.driver)) == drivers
 
     stranded = proposal.seating.stranded
     named = (trips.flat_map(trip => trip.riders) + stranded).map(child => child.name)
     expect named.sorted()
       == world.children.filter(child => child.slots.has(slot)).map(child => child.name)
 
+    in_line = world.first_to_be_seated(slot, drivers)
+    seat_count = min(in_line.size, drivers.sum(id => world.families[id].seats))
+    expect stranded.map(child => child.name) == in_line[seat_count..]
+
     for trip in trips {
       seats = world.families[trip.driver].seats
       expect 1 <= trip.riders.size <= seats and (stranded.is_empty() or trip.riders.size == seats)
+      own = world.children.count(child => child.family == trip.driver and child.slots.has(slot))
+      expect trip.riders.count(child => child.family == trip.driver) == min(own, seats)
       world.drive(trip.driver, trip.riders.map(child => child.name))
     }
   }

@@ -86,16 +86,19 @@ fn fill_cars(pool: Pool, ledger: Ledger, run: Run) -> Seating {
   claim result.stranded.size == seats_short(pool, run)
   claim needs_every_car(pool.children_to_drive(run).size, result.cars)
 
-  // If seats run short, they go to the families furthest ahead.
   var children = pool.children_to_drive(run)
-  children.sort_with((a, b) => ledger.is_behind(b.family, a.family))
 
   // Of two families that are level, one whose child is going anyway drives first.
   var queue = offers(pool, run)
   queue.sort_by(offer => not children.any(child => child.family == offer.driver))
   queue.sort_with((a, b) => ledger.is_behind(a.driver, b.driver))
+  going = drivers.choose(queue, children.size)
 
-  seating.arrange(drivers.choose(queue, children.size), children)
+  // If seats run short, they go to the drivers' children, and then to the families furthest ahead.
+  children.sort_with((a, b) => ledger.is_behind(b.family, a.family))
+  children.sort_by(child => not going.any(offer => offer.driver == child.family))
+
+  seating.arrange(going, children)
 }
 
 pub fn offers(pool: Pool, run: Run) -> List<Offer> {

@@ -75,6 +75,20 @@ test "if seats run short, the family furthest behind goes without" {
   expect planned(text) == ["sat am A: Ann, Cy, Di", "sat am no ride: Ben"]
 }
 
+test "if seats run short, a driver's child who doesn't fit in their own car still comes first" {
+  text = three_families + """
+    family D: Di, Dot
+    family E: Eve
+    seats D: 1
+    drives A: sat
+    drives D: sat
+    needs Ann, Ben, Di, Dot, Eve: sat am
+    trip 2027-01-04 am B: Dot
+    """
+
+  expect planned(text) == ["sat am D: Di", "sat am A: Ann, Ben, Dot", "sat am no ride: Eve"]
+}
+
 test "a recorded trip isn't planned again, and its driver isn't asked twice" {
   text = three_families
     + "needs Ann, Ben, Cy: mon am\ntrip 2027-01-04 am C: Ann\ntrip 2027-01-04 pm C: Ann\n"
