@@ -27,6 +27,9 @@ pub type Ledger {
     }
   }
 
+  // Each trip is paid for exactly, and every family in the car pays the same.
+  claim every entry in @entries { is_split_equally(entry, @whole.value()) }
+
   // Nothing else moves a balance: it's the trips that the family drove, less its charges.
   claim every family, balance in @balances {
     balance.value() == @entries.sum(entry => change_for(family, entry, @whole.value()))
@@ -42,6 +45,14 @@ spec fn change_for(family: Int, entry: Entry, whole: Int) -> Int {
 
 spec fn charged_to(family: Int, charges: [Charge]) -> Int {
   charges.sum(charge => if charge.family == family { charge.parts.value() } else { 0 })
+}
+
+spec fn is_split_equally(entry: Entry, whole: Int) -> Bool {
+  sum_charged(entry.charges) == whole and every child in entry.trip.riders {
+    every other in entry.trip.riders {
+      charged_to(child.family, entry.charges) == charged_to(other.family, entry.charges)
+    }
+  }
 }
 
 pub data WrongShares {}
@@ -79,7 +90,7 @@ fn to_charge(share: Share, whole: Integer) -> Charge? {
 }
 
 fn Ledger.post(edit self, take entry: Entry) {
-  if not charges_its_users(entry) or total(entry.charges).compare(@whole) != 0 {
+  if not charges_its_users(entry) or not are_equal_shares(entry.charges, @whole) {
     fail WrongShares {}
   }
 
@@ -107,6 +118,20 @@ fn charges_its_users(entry: Entry) -> Bool {
   riders = entry.trip.riders
   entry.charges.all(charge => riders.any(child => child.family == charge.family))
     and riders.all(child => entry.charges.any(charge => charge.family == child.family))
+}
+
+// A family that's listed twice would pay double, though each of its charges looks right.
+fn are_equal_shares(charges: [Charge], whole: Integer) -> Bool {
+  claim if result { sum_charged(charges) == whole.value() }
+  claim if result {
+    every charge in charges {
+      charged_to(charge.family, charges) == charges[0].parts.value()
+    }
+  }
+
+  total(charges).compare(whole) == 0
+    and charges.all(charge => charge.parts == charges[0].parts)
+    and charges.all(charge => charges.count(other => other.family == charge.family) == 1)
 }
 
 fn total(charges: [Charge]) -> Integer {

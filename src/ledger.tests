@@ -75,6 +75,21 @@ test "a wrong answer from Python is refused, and changes nothing" {
   expect not accepts([(0, 1, 0), (1, 1, 2)])
 }
 
+test "unequal shares are refused, even if they add up" {
+  expect not accepts([(0, 5, 6), (1, 1, 6)])
+  expect not accepts([(0, 1, 3), (1, 1, 3), (0, 1, 3)])  // Family 0 pays twice.
+}
+
+test "of all the ways to charge three families in sixths, only the fair one is accepted" {
+  sixths = [each(0..=6), each(0..=6), each(0..=6)]
+  answer = [0, 1, 2].filter(id => sixths[id] > 0).map(id => (id, sixths[id], 6))
+  expect accepts(answer) == (sixths == [3, 3, 0])
+}
+
+test "equal shares are accepted in any order and in any terms" {
+  expect accepts([(1, 2, 4), (0, 3, 6)])
+}
+
 test "an answer that skips a trip, or has no parts in a trip, is refused" {
   var ledger = ledger_for(3)
   Shares.divide.answer_next([])
