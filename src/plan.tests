@@ -89,6 +89,11 @@ test "if seats run short, a driver's child who doesn't fit in their own car stil
   expect planned(text) == ["sat am D: Di", "sat am A: Ann, Ben, Dot", "sat am no ride: Eve"]
 }
 
+test "a child who is away or off school gets no seat" {
+  text = three_families + "needs Ann, Ben: mon to tue am\naway Ben: 2027-01-11\nclosed: 2027-01-12"
+  expect planned(text) == ["mon am A: Ann"]
+}
+
 test "a recorded trip isn't planned again, and its driver isn't asked twice" {
   text = three_families
     + "needs Ann, Ben, Cy: mon am\ntrip 2027-01-04 am C: Ann\ntrip 2027-01-04 pm C: Ann\n"

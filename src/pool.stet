@@ -31,22 +31,29 @@ pub fn Pool.find_family(self, name: Str) -> FamilyId? {
 
 pub fn Pool.trips_on(self, run: Run) -> List<Trip> { @trips.filter(trip => trip.run == run) }
 
+// The child asked for this run and isn't away, school is open, and no recorded trip has them.
+pub spec fn Pool.needs_ride(self, passenger: Passenger, run: Run) -> Bool {
+  (any period in passenger.needs.usual { period.covers(run) })
+    and (every absence in passenger.needs.exceptions { not absence.covers(run) })
+    and (every closure in @closures { not closure.covers(run) })
+    and (every trip in @trips { trip.run != run or not trip.riders.has(passenger.child) })
+}
+
 // Leaves out any child whose trip on this run is already recorded.
 pub fn Pool.children_to_drive(self, run: Run) -> List<Child> {
-  claim every passenger in @passengers {
-    not passenger.needs.includes(run)
-      or result.has(passenger.child)
-      or (any closure in @closures { closure.covers(run) })
-      or (any trip in @trips { trip.run == run and trip.riders.has(passenger.child) })
-  }
+  // Everyone who needs a ride is listed, and nobody else is.
+  claim result == @passengers
+    .filter(passenger => @needs_ride(passenger, run))
+    .map(passenger => passenger.child)
 
   if @closures.any(closure => closure.covers(run)) { return [] }
 
   recorded = @trips_on(run)
   @passengers
-    .filter(passenger => passenger.needs.includes(run))
+    .filter(passenger => {
+      passenger.needs.includes(run) and not recorded.any(trip => trip.riders.has(passenger.child))
+    })
     .map(passenger => passenger.child)
-    .filter(child => not recorded.any(trip => trip.riders.has(child)))
 }
 
 pub fn Pool.is_free_to_drive(self, family: FamilyId, run: Run) -> Bool {
