@@ -66,6 +66,8 @@ fn a_week_from_today() -> Date {
 
 // Returns the exit code.
 fn print_plan(pool: Pool, options: PlanOptions) -> u8 {
+  proved require pool.lists_each_child_once()
+
   date = options.week else a_week_from_today()
   now = ledger_of(pool)
   var after = copy now

@@ -34,6 +34,14 @@ spec fn accounts_for(children: [Child], seating: Seating) -> Bool {
   }
 }
 
+// A child who is away, off school or already driven has no seat, and so can't be charged for one.
+spec fn places_each_child_once(pool: Pool, run: Run, seating: Seating) -> Bool {
+  every passenger in pool.passengers {
+    seats_given(passenger.child, seating.cars) + times_in(passenger.child, seating.stranded)
+      == if pool.needs_ride(passenger, run) { 1 } else { 0 }
+  }
+}
+
 // How many children would be left if every free car went full.
 spec fn seats_short(pool: Pool, run: Run) -> Int {
   max(0, pool.children_to_drive(run).size - seats_in(offers(pool, run)))
@@ -47,6 +55,7 @@ spec fn needs_every_car(child_count: Int, cars: [Car]) -> Bool {
 
 // Each run is entered in the ledger before the next is planned, so the turn moves on.
 pub fn propose(pool: Pool, edit ledger: Ledger, runs: [Run]) -> List<Proposal> {
+  proved require pool.lists_each_child_once()
   claim if succeeds { result.map(proposal => proposal.run) == runs }
   claim if succeeds {
     every proposal in result { uses_free_cars(pool, proposal.run, proposal.seating.cars) }
@@ -56,6 +65,10 @@ pub fn propose(pool: Pool, edit ledger: Ledger, runs: [Run]) -> List<Proposal> {
     every proposal in result {
       accounts_for(pool.children_to_drive(proposal.run), proposal.seating)
     }
+  }
+
+  claim if succeeds {
+    every proposal in result { places_each_child_once(pool, proposal.run, proposal.seating) }
   }
 
   claim if succeeds {
@@ -83,6 +96,7 @@ pub fn propose(pool: Pool, edit ledger: Ledger, runs: [Run]) -> List<Proposal> {
 fn fill_cars(pool: Pool, ledger: Ledger, run: Run) -> Seating {
   claim uses_free_cars(pool, run, result.cars)
   claim accounts_for(pool.children_to_drive(run), result)
+  claim if pool.lists_each_child_once() { places_each_child_once(pool, run, result) }
   claim result.stranded.size == seats_short(pool, run)
   claim needs_every_car(pool.children_to_drive(run).size, result.cars)
 

@@ -24,6 +24,10 @@ pub data Pool {
   trips: List<Trip> = [],
 }
 
+pub spec fn Pool.lists_each_child_once(self) -> Bool {
+  @passengers.all_distinct(passenger => passenger.child)
+}
+
 pub fn Pool.find_family(self, name: Str) -> FamilyId? {
   key = unicode.name_key(name)
   @families.find_where(family => unicode.name_key(family.name) == key)
@@ -45,6 +49,14 @@ pub fn Pool.children_to_drive(self, run: Run) -> List<Child> {
   claim result == @passengers
     .filter(passenger => @needs_ride(passenger, run))
     .map(passenger => passenger.child)
+
+  // So each of them is listed once.
+  claim if @lists_each_child_once() {
+    every passenger in @passengers {
+      result.count(child => child == passenger.child)
+        == if @needs_ride(passenger, run) { 1 } else { 0 }
+    }
+  }
 
   if @closures.any(closure => closure.covers(run)) { return [] }
 

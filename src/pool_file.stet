@@ -27,8 +27,14 @@ type Reader {
   passenger_ids: Map<Text, Size> = Map(),
   seats_taken: Set<(Run, Size)> = Set(),
 }
+  claim @pool.lists_each_child_once()
+  claim every passenger in @pool.passengers {
+    @passenger_ids.has(unicode.name_key(passenger.child.name))
+  }
 
 pub fn parse(text: Str) -> Pool {
+  claim if succeeds { result.lists_each_child_once() }
+
   var reader = Reader {}
   for index, line in text.lines() {
     content = unicode.trim(line.cut('#').0)
