@@ -55,6 +55,8 @@ spec fn is_split_equally(entry: Entry, whole: Int) -> Bool {
   }
 }
 
+pub spec fn Ledger.trips(self) -> [Trip] { @entries.map(entry => entry.trip) }
+
 pub data WrongShares {}
 
 pub fn Ledger.new(families: [Family]) -> Ledger {
@@ -70,9 +72,7 @@ pub fn Ledger.new(families: [Family]) -> Ledger {
 // Credits each driver with one trip, and charges it to the families whose children rode.
 pub fn Ledger.record(edit self, trips: [Trip]) {
   require every trip in trips { not trip.riders.is_empty() }
-  claim if succeeds {
-    @entries.map(entry => entry.trip) == (old @entries).map(entry => entry.trip) + trips
-  }
+  claim if succeeds { @trips() == (old self).trips() + trips }
 
   divisions = Shares.divide(trips.map(trip => trip.riders.map(child => child.family)))
   if divisions.size != trips.size { fail WrongShares {} }

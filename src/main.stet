@@ -45,6 +45,8 @@ fn read_pool(file: cli.File) -> Pool {
 }
 
 fn ledger_of(pool: Pool) -> Ledger {
+  claim if succeeds { result.trips() == pool.trips }
+
   var ledger = Ledger(pool.families)
   ledger.record(pool.trips)
   ledger

@@ -10,7 +10,18 @@ import ./seating { Car, Seating, seats_given, times_in }
 pub data Proposal { run: Run, seating: Seating, balances: List<Integer> }
 
 pub fn Proposal.trips(self) -> List<Trip> {
+  claim result == trips_in(self)
+
   @seating.cars.map(car => Trip { run: @run, driver: car.offer.driver, riders: car.riders })
+}
+
+// Each car is one trip, with that car's driver and riders.
+spec fn trips_in(proposal: Proposal) -> [Trip] {
+  proposal.seating.cars.map(car => Trip {
+    run: proposal.run,
+    driver: car.offer.driver,
+    riders: car.riders,
+  })
 }
 
 // Each car belongs to a family that's free, goes once, and holds no more than its seats.
@@ -81,6 +92,11 @@ pub fn propose(pool: Pool, edit ledger: Ledger, runs: [Run]) -> List<Proposal> {
     every proposal in result {
       needs_every_car(pool.children_to_drive(proposal.run).size, proposal.seating.cars)
     }
+  }
+
+  // The ledger keeps the trips that it had, and gains just the ones that are proposed.
+  claim if succeeds {
+    ledger.trips() == (old ledger).trips() + result.flat_map(proposal => trips_in(proposal))
   }
 
   var proposals = List<Proposal>()
