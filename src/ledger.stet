@@ -57,6 +57,16 @@ spec fn is_split_equally(entry: Entry, whole: Int) -> Bool {
 
 pub spec fn Ledger.trips(self) -> [Trip] { @entries.map(entry => entry.trip) }
 
+// These were every family's balances after the ledger's first `trip_count` trips.
+pub spec fn Ledger.stood_at(self, balances: [Integer], trip_count: Int) -> Bool {
+  0 <= trip_count <= @entries.size
+    and balances.size == @balances.size
+    and every family, balance in balances {
+      balance.value()
+        == @entries[..trip_count].sum(entry => change_for(family, entry, @whole.value()))
+    }
+}
+
 pub data WrongShares {}
 
 pub fn Ledger.new(families: [Family]) -> Ledger {
@@ -73,6 +83,10 @@ pub fn Ledger.new(families: [Family]) -> Ledger {
 pub fn Ledger.record(edit self, trips: [Trip]) {
   require every trip in trips { not trip.riders.is_empty() }
   claim if succeeds { @trips() == (old self).trips() + trips }
+
+  // The trips before these are still charged as they were.
+  claim (old @entries).is_prefix_of(@entries) and @whole == old @whole
+  claim @balances.size == (old @balances).size
 
   divisions = Shares.divide(trips.map(trip => trip.riders.map(child => child.family)))
   if divisions.size != trips.size { fail WrongShares {} }

@@ -24,6 +24,10 @@ spec fn trips_in(proposal: Proposal) -> [Trip] {
   })
 }
 
+spec fn cars_in(proposals: [Proposal]) -> Int {
+  proposals.sum(proposal => proposal.seating.cars.size)
+}
+
 // Each car belongs to a family that's free, goes once, and holds no more than its seats.
 spec fn uses_free_cars(pool: Pool, run: Run, cars: [Car]) -> Bool {
   (every car in cars {
@@ -99,8 +103,20 @@ pub fn propose(pool: Pool, edit ledger: Ledger, runs: [Run]) -> List<Proposal> {
     ledger.trips() == (old ledger).trips() + result.flat_map(proposal => trips_in(proposal))
   }
 
+  // Each run is planned by the standings that those earlier trips and the runs before it leave.
+  claim if succeeds {
+    every index, proposal in result {
+      ledger.stood_at(proposal.balances, (old ledger).entries.size + cars_in(result[..index]))
+    }
+  }
+
   var proposals = List<Proposal>()
   for run in runs {
+    invariant ledger.entries.size == (old ledger).entries.size + cars_in(proposals)
+    invariant every index, earlier in proposals {
+      ledger.stood_at(earlier.balances, (old ledger).entries.size + cars_in(proposals[..index]))
+    }
+
     proposal = Proposal { run, seating: fill_cars(pool, ledger, run), balances: ledger.balances }
     ledger.record(proposal.trips())
     proposals.push(proposal)
