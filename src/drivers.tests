@@ -1,7 +1,9 @@
-// `queue` has the seats in each car. Returns the positions of those that go.
+// `queue` has the seats in each car, from the family furthest behind. Returns the positions of
+// those that go.
 fn going(queue: [Int], child_count: Size) -> List<Int> {
   offers = List<Offer>.filled_by(queue.size, driver => Offer { driver, seats: queue[driver] })
-  choose(offers, child_count).map(offer => offer.driver)
+  balances = offers.map(offer => Integer.from_int(offer.driver))
+  choose(offers.reversed(), balances, child_count).map(offer => offer.driver)
 }
 
 test "the first in the queue drives alone if everyone fits" { expect going([4, 6], 4) == [0] }

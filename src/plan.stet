@@ -1,7 +1,7 @@
 // Proposes drivers for a list of runs.
 import big { Integer }
 import ./calendar { Run }
-import ./drivers { Offer, cars_of, seats_in }
+import ./drivers { Offer, cars_of, is_turn_of, seats_in }
 import ./ledger { Ledger }
 import ./pool { Child, FamilyId, Pool, Trip }
 import ./seating { Car, Seating, seats_given, times_in }
@@ -68,6 +68,13 @@ spec fn needs_every_car(child_count: Int, cars: [Car]) -> Bool {
   }
 }
 
+spec fn takes_turns(pool: Pool, run: Run, cars: [Car], balances: [Integer]) -> Bool {
+  going = cars.map(car => car.offer)
+  every offer in going {
+    is_turn_of(offer, going, offers(pool, run), balances, pool.children_to_drive(run).size)
+  }
+}
+
 // Each run is entered in the ledger before the next is planned, so the turn moves on.
 pub fn propose(pool: Pool, edit ledger: Ledger, runs: [Run]) -> List<Proposal> {
   proved require pool.lists_each_child_once()
@@ -95,6 +102,13 @@ pub fn propose(pool: Pool, edit ledger: Ledger, runs: [Run]) -> List<Proposal> {
   claim if succeeds {
     every proposal in result {
       needs_every_car(pool.children_to_drive(proposal.run).size, proposal.seating.cars)
+    }
+  }
+
+  // Those furthest behind drive first.
+  claim if succeeds {
+    every proposal in result {
+      takes_turns(pool, proposal.run, proposal.seating.cars, proposal.balances)
     }
   }
 
@@ -131,14 +145,14 @@ fn fill_cars(pool: Pool, ledger: Ledger, run: Run) -> Seating {
   claim if pool.lists_each_child_once() { places_each_child_once(pool, run, result) }
   claim result.stranded.size == seats_short(pool, run)
   claim needs_every_car(pool.children_to_drive(run).size, result.cars)
+  claim takes_turns(pool, run, result.cars, ledger.balances)
 
   var children = pool.children_to_drive(run)
 
   // Of two families that are level, one whose child is going anyway drives first.
   var queue = offers(pool, run)
   queue.sort_by(offer => not children.any(child => child.family == offer.driver))
-  queue.sort_with((a, b) => ledger.is_behind(a.driver, b.driver))
-  going = drivers.choose(queue, children.size)
+  going = drivers.choose(queue, ledger.balances, children.size)
 
   // If seats run short, they go to the drivers' children, and then to the families furthest ahead.
   children.sort_with((a, b) => ledger.is_behind(b.family, a.family))
