@@ -34,6 +34,20 @@ pub spec fn is_turn_of(
   seats_in(going) - car.seats + seats_staying_home < child_count
 }
 
+// Nobody has to drive while a family that's further behind leaves a car as large at home.
+pub spec fn replaces_only_smaller(
+  car: Offer,
+  going: [Offer],
+  free: [Offer],
+  balances: [Integer],
+) -> Bool {
+  every other in free {
+    if balance_of(other.driver, balances) < balance_of(car.driver, balances) {
+      going.has(other) or other.seats < car.seats
+    }
+  }
+}
+
 // Takes the cars of those furthest behind until there's a seat for every child, or none is left.
 // A large car can make a smaller one before it needless, and that one then stays home. Families
 // that are level are taken in the order given.
@@ -50,6 +64,7 @@ pub fn choose(offers: [Offer], balances: [Integer], child_count: Size) -> List<O
 
   // Those furthest behind drive first.
   claim every offer in result { is_turn_of(offer, result, offers, balances, child_count) }
+  claim every offer in result { replaces_only_smaller(offer, result, offers, balances) }
 
   var queue = copy offers
   queue.sort_with((a, b) => balances[a.driver].compare(balances[b.driver]) < 0)
@@ -63,6 +78,8 @@ pub fn choose(offers: [Offer], balances: [Integer], child_count: Size) -> List<O
     invariant every driver: FamilyId { cars_of(driver, chosen) <= cars_of(driver, queue[..done]) }
     invariant chosen == queue[..done].filter(each => each.seats > 0)
     invariant every car in chosen { offers.has(car) }
+    invariant every at, car in chosen { comes_after(car, chosen[..at], offers, balances) }
+
     invariant every car in queue { skips_nobody(car, chosen, queue[..done], balances) }
     invariant every car in chosen { skips_nobody(car, queue[..done], queue, balances) }
 
@@ -87,6 +104,15 @@ pub fn choose(offers: [Offer], balances: [Integer], child_count: Size) -> List<O
       is_turn_of(chosen[later], chosen, offers, balances, child_count)
     }
 
+    invariant every car in chosen { car.seats > 0 }
+    invariant every earlier in 0..index {
+      comes_after(chosen[earlier], chosen[..earlier], offers, balances)
+    }
+
+    invariant every later in index..chosen.size {
+      replaces_only_smaller(chosen[later], chosen, offers, balances)
+    }
+
     if chosen[index].seats <= spare_seats { spare_seats -= chosen.remove(index).seats }
   }
 
@@ -101,4 +127,13 @@ spec fn is_in_order(queue: [Offer], balances: [Integer]) -> Bool {
 spec fn skips_nobody(car: Offer, going: [Offer], free: [Offer], balances: [Integer]) -> Bool {
   level = balance_of(car.driver, balances)
   seats_below(level, going, balances) == seats_below(level, free, balances)
+}
+
+// `earlier` has every car with a seat whose family is further behind than this car's.
+spec fn comes_after(car: Offer, earlier: [Offer], free: [Offer], balances: [Integer]) -> Bool {
+  every other in free {
+    if other.seats > 0 and balance_of(other.driver, balances) < balance_of(car.driver, balances) {
+      earlier.has(other)
+    }
+  }
 }

@@ -1,7 +1,7 @@
 // Proposes drivers for a list of runs.
 import big { Integer }
 import ./calendar { Run }
-import ./drivers { Offer, cars_of, is_turn_of, seats_in }
+import ./drivers { Offer, cars_of, is_turn_of, replaces_only_smaller, seats_in }
 import ./ledger { Ledger }
 import ./pool { Child, FamilyId, Pool, Trip }
 import ./seating { Car, Seating, seats_given, times_in }
@@ -72,6 +72,7 @@ spec fn takes_turns(pool: Pool, run: Run, cars: [Car], balances: [Integer]) -> B
   going = cars.map(car => car.offer)
   every offer in going {
     is_turn_of(offer, going, offers(pool, run), balances, pool.children_to_drive(run).size)
+      and replaces_only_smaller(offer, going, offers(pool, run), balances)
   }
 }
 
