@@ -1,10 +1,10 @@
 // Proposes drivers for a list of runs.
 import big { Integer }
 import ./calendar { Run }
-import ./drivers { Offer, cars_of, is_turn_of, replaces_only_smaller, seats_in }
+import ./drivers { Offer, balance_of, cars_of, is_turn_of, replaces_only_smaller, seats_in }
 import ./ledger { Ledger }
 import ./pool { Child, FamilyId, Pool, Trip }
-import ./seating { Car, Seating, seats_given, times_in }
+import ./seating { Car, Seating, seats_given, takes_own_first, times_in }
 
 // `balances` are the ones that the drivers were chosen by.
 pub data Proposal { run: Run, seating: Seating, balances: List<Integer> }
@@ -76,6 +76,27 @@ spec fn takes_turns(pool: Pool, run: Run, cars: [Car], balances: [Integer]) -> B
   }
 }
 
+// Outside their own family's car, no child has a seat while one with a better right is left.
+spec fn strands_fairly(seating: Seating, balances: [Integer]) -> Bool {
+  going = seating.cars.map(car => car.offer)
+  takes_own_first(seating.cars, seating.stranded) and every left in seating.stranded {
+    every car in seating.cars {
+      every rider in car.riders {
+        rider.family == car.offer.driver or not has_better_right(left, rider, going, balances)
+      }
+    }
+  }
+}
+
+spec fn has_better_right(child: Child, other: Child, going: [Offer], balances: [Integer]) -> Bool {
+  is_drivers_child = going.any(offer => offer.driver == child.family)
+  if is_drivers_child != going.any(offer => offer.driver == other.family) {
+    return is_drivers_child
+  }
+
+  balance_of(child.family, balances) > balance_of(other.family, balances)
+}
+
 // Each run is entered in the ledger before the next is planned, so the turn moves on.
 pub fn propose(pool: Pool, edit ledger: Ledger, runs: [Run]) -> List<Proposal> {
   proved require pool.lists_each_child_once()
@@ -113,6 +134,11 @@ pub fn propose(pool: Pool, edit ledger: Ledger, runs: [Run]) -> List<Proposal> {
     }
   }
 
+  // If seats run short, they go to the drivers' children, and then to the families furthest ahead.
+  claim if succeeds {
+    every proposal in result { strands_fairly(proposal.seating, proposal.balances) }
+  }
+
   // The ledger keeps the trips that it had, and gains just the ones that are proposed.
   claim if succeeds {
     ledger.trips() == (old ledger).trips() + result.flat_map(proposal => trips_in(proposal))
@@ -147,6 +173,7 @@ fn fill_cars(pool: Pool, ledger: Ledger, run: Run) -> Seating {
   claim result.stranded.size == seats_short(pool, run)
   claim needs_every_car(pool.children_to_drive(run).size, result.cars)
   claim takes_turns(pool, run, result.cars, ledger.balances)
+  claim strands_fairly(result, ledger.balances)
 
   var children = pool.children_to_drive(run)
 
@@ -154,12 +181,21 @@ fn fill_cars(pool: Pool, ledger: Ledger, run: Run) -> Seating {
   var queue = offers(pool, run)
   queue.sort_by(offer => not children.any(child => child.family == offer.driver))
   going = drivers.choose(queue, ledger.balances, children.size)
-
-  // If seats run short, they go to the drivers' children, and then to the families furthest ahead.
-  children.sort_with((a, b) => ledger.is_behind(b.family, a.family))
-  children.sort_by(child => not going.any(offer => offer.driver == child.family))
-
+  sort_by_right_to_seat(edit children, going, ledger)
   seating.arrange(going, children)
+}
+
+// The drivers' children come first, and then those of the families furthest ahead.
+fn sort_by_right_to_seat(edit children: [Child], going: [Offer], ledger: Ledger) {
+  require every child in children { child.family < ledger.balances.size }
+  claim is_permutation(children, old children)
+  claim children.sorted((a, b) => has_better_right(a, b, going, ledger.balances))
+
+  children.sort_with((a, b) => {
+    a_drives = going.any(offer => offer.driver == a.family)
+    b_drives = going.any(offer => offer.driver == b.family)
+    if a_drives == b_drives { ledger.is_behind(b.family, a.family) } else { a_drives }
+  })
 }
 
 pub fn offers(pool: Pool, run: Run) -> List<Offer> {

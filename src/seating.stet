@@ -18,6 +18,29 @@ pub spec fn times_in(child: Child, children: [Child]) -> Int {
   children.count(each => each == child)
 }
 
+// Nobody drives another family's child while their own is left behind.
+pub spec fn takes_own_first(cars: [Car], left: [Child]) -> Bool {
+  every child in left {
+    every car in cars {
+      if car.offer.driver == child.family {
+        car.riders.size >= car.offer.seats
+          and every rider in car.riders { rider.family == child.family }
+      }
+    }
+  }
+}
+
+// Only a seat in their own family's car lets a child go ahead of one who is left.
+spec fn keeps_order(cars: [Car], left: [Child], children: [Child]) -> Bool {
+  every child in left {
+    every car in cars {
+      every rider in car.riders {
+        rider.family == car.offer.driver or appears_before(children, rider, child)
+      }
+    }
+  }
+}
+
 // Drivers take their own children first. If seats run short, the rest go in the order given.
 pub fn arrange(offers: [Offer], children: [Child]) -> Seating {
   claim result.cars.map(car => car.offer) == offers
@@ -32,10 +55,18 @@ pub fn arrange(offers: [Offer], children: [Child]) -> Seating {
     or every car in result.cars { car.riders.size == car.offer.seats }
 
   claim result.stranded.size == max(0, children.size - seats_in(offers))
+  claim takes_own_first(result.cars, result.stranded)
+  claim keeps_order(result.cars, result.stranded, children)
 
   var cars = offers.map(offer => Car { offer, riders: [] })
   var waiting = board(edit cars, children, :own_car)
   if waiting.size <= cars.sum(car => car.room()) { waiting = largest_families_first(waiting) }
+
+  // Sorting the children who wait loses none of them.
+  prove every child: Child {
+    seats_given(child, cars) + times_in(child, waiting) == times_in(child, children)
+  }
+
   stranded = board(edit cars, waiting, :any_car)
   Seating { cars, stranded }
 }
@@ -45,6 +76,12 @@ fn largest_families_first(children: [Child]) -> List<Child> {
   children.sorted_by(
     child => (-children.count(other => other.family == child.family), child.family)
   )
+}
+
+spec fn in_own_cars(cars: [Car]) -> Bool {
+  every car in cars {
+    every rider in car.riders { rider.family == car.offer.driver }
+  }
 }
 
 type Choice = own_car | any_car
@@ -57,6 +94,25 @@ fn board(edit cars: [Car], children: [Child], choice: Choice) -> List<Child> {
   }
 
   claim room_in(cars) - result.size == room_in(old cars) - children.size
+  claim cars.map(car => car.offer) == (old cars).map(car => car.offer)
+  claim every index, car in cars {
+    car.riders.size <= car.offer.seats or car.riders == (old cars)[index].riders
+  }
+
+  claim every index, car in old cars {
+    if car.riders.size >= car.offer.seats { cars[index].riders == car.riders }
+  }
+
+  claim every child in result { children.has(child) }
+  claim every j in 0..result.size {
+    every i in 0..j { appears_before(children, result[i], result[j]) }
+  }
+
+  claim if choice == :own_car and in_own_cars(old cars) {
+    in_own_cars(cars) and takes_own_first(cars, result)
+  }
+
+  claim if choice == :any_car and in_own_cars(old cars) { keeps_order(cars, result, children) }
 
   var left = List<Child>()
   for done, child in children {
@@ -64,6 +120,29 @@ fn board(edit cars: [Car], children: [Child], choice: Choice) -> List<Child> {
       seats_given(each, cars) + times_in(each, left)
         == seats_given(each, old cars) + times_in(each, children[..done])
     }
+
+    invariant every each in left { children[..done].has(each) }
+    invariant every j in 0..left.size {
+      every i in 0..j { appears_before(children, left[i], left[j]) }
+    }
+
+    invariant if choice == :own_car and in_own_cars(old cars) {
+      in_own_cars(cars) and takes_own_first(cars, left)
+    }
+
+    invariant if choice == :any_car and not left.is_empty() {
+      every car in cars { car.riders.size >= car.offer.seats }
+    }
+
+    invariant if in_own_cars(old cars) {
+      every car in cars {
+        every rider in car.riders {
+          rider.family == car.offer.driver or children[..done].has(rider)
+        }
+      }
+    }
+
+    invariant if choice == :any_car and in_own_cars(old cars) { keeps_order(cars, left, children) }
 
     found = match choice {
       :own_car => cars.find_where(car => car.room() > 0 and car.offer.driver == child.family)
