@@ -5,6 +5,8 @@ import time { Date }
 import ./calendar
 import ./ledger { Ledger }
 import ./plan
+import ./plan_report
+import ./pool { Child, Pool }
 import ./pool_file
 
 // A slot is one of the 14 runs of the week of 11 January 2027. A family's or a child's slots are
@@ -18,6 +20,7 @@ data World { families: List<ModelFamily> = [], children: List<ModelChild> = [], 
 // What follows a line's colon, and the slots that it covers.
 data Times { text: Text, slots: List<Int> }
 
+const monday = Date { year: 2027, month: 1, day: 11 }
 const day_names: List<Text> = ["mon", "tue", "wed", "thu", "fri", "sat", "sun"]
 const leg_names: List<Text> = ["am", "pm"]
 const all_slots = List<Int>.filled_by(14, slot => slot)
@@ -176,10 +179,8 @@ fn World.first_to_be_seated(self, slot: Int, drivers: [Int]) -> List<Text> {
 test "a week's plan and its balances agree with the model" (seed: u64) {
   var world = random_world(seed)
   pool = pool_file.parse(world.text)
-  var ledger = Ledger(pool.families)
-  ledger.record(pool.trips)
-  proposals =
-    plan.propose(pool, edit ledger, calendar.week_of(Date { year: 2027, month: 1, day: 11 }))
+  var ledger = ledger_of(pool)
+  proposals = plan.propose(pool, edit ledger, calendar.week_of(monday))
 
   expect proposals.size == 14
   for slot, proposal in proposals {
@@ -212,7 +213,67 @@ test "a week's plan and its balances agree with the model" (seed: u64) {
   expect world.families.sum(family => family.sixtieths) == 0
 }
 
-// The test above would go on passing if the carpools stopped having one of these.
+fn ledger_of(pool: Pool) -> Ledger {
+  var ledger = Ledger(pool.families)
+  ledger.record(pool.trips)
+  ledger
+}
+
+// The claims stop at the plan, and it's these lines that the families are charged by in the end.
+test "a plan's trip lines read back as its trips, and leave nothing more to drive" (seed: u64) {
+  text = random_world(seed).text
+  pool = pool_file.parse(text)
+  var ledger = ledger_of(pool)
+  proposals = plan.propose(pool, edit ledger, calendar.week_of(monday))
+
+  later = pool_file.parse(text + plan_report.trip_lines(pool, monday, proposals))
+  expect later.trips == pool.trips + proposals.flat_map(proposal => proposal.trips())
+  var later_ledger = ledger_of(later)
+  expect later_ledger.balances == ledger.balances
+
+  for slot, again in plan.propose(later, edit later_ledger, calendar.week_of(monday)) {
+    expect again.seating.cars.is_empty()
+    expect sorted_names(again.seating.stranded) == sorted_names(proposals[slot].seating.stranded)
+  }
+}
+
+fn sorted_names(children: [Child]) -> List<Text> { children.map(child => child.name).sorted() }
+
+// Lists the cells of each line that starts with `start`.
+fn rows_of(report: Str, start: Str) -> List<List<Text>> {
+  report.lines().filter(line => line.starts_with(start)).map(line => {
+    line.split_text("  ").filter(cell => not cell.is_blank()).map(cell => "{cell.trim()}")
+  })
+}
+
+test "the reports show each car, and name each child who has no ride" (seed: u64) {
+  pool = pool_file.parse(random_world(seed).text)
+  now = ledger_of(pool)
+  var after = copy now
+  proposals = plan.propose(pool, edit after, calendar.week_of(monday))
+  report = plan_report.describe(pool, monday, proposals, now, after)
+  lines = plan_report.trip_lines(pool, monday, proposals)
+
+  for slot, proposal in proposals {
+    when = "{day_names[slot / 2]} {date_of(slot / 2)} {leg_names[slot % 2]}"
+    stranded = proposal.seating.stranded.map(child => child.name).join(", ")
+    var expected = (pool.trips + proposal.trips())
+      .filter(trip => trip.run == proposal.run)
+      .map(trip => "F{trip.driver}: {trip.riders.map(child => child.name).join(", ")}")
+    if not stranded.is_empty() { expected.push("NO RIDE: {stranded}") }
+    expect rows_of(report, when).map(row => "{row[1]}: {row[row.size - 1]}") == expected
+
+    notice = "No ride on {when} for {stranded}: "
+    expect report.contains(notice) == not stranded.is_empty()
+    expect lines.contains("# {notice}") == not stranded.is_empty()
+  }
+
+  if report.contains("Every child has a ride") or report.contains("No child needs a ride") {
+    expect proposals.all(proposal => proposal.seating.stranded.is_empty())
+  }
+}
+
+// The tests above would go on passing if the carpools stopped having one of these.
 test "the generated carpools have every kind of line" {
   texts = List<Text>.filled_by(20, seed => random_world(u64(seed)).text)
   sample =
