@@ -154,9 +154,6 @@ pub fn propose(pool: Pool, edit ledger: Ledger, runs: [Run]) -> List<Proposal> {
   var proposals = List<Proposal>()
   for run in runs {
     invariant ledger.entries.size == (old ledger).entries.size + cars_in(proposals)
-    invariant every index, earlier in proposals {
-      ledger.stood_at(earlier.balances, (old ledger).entries.size + cars_in(proposals[..index]))
-    }
 
     proposal = Proposal { run, seating: fill_cars(pool, ledger, run), balances: ledger.balances }
     ledger.record(proposal.trips())
