@@ -78,8 +78,9 @@ pub fn choose(offers: [Offer], balances: [Integer], child_count: Size) -> List<O
     invariant every driver: FamilyId { cars_of(driver, chosen) <= cars_of(driver, queue[..done]) }
     invariant chosen == queue[..done].filter(each => each.seats > 0)
     invariant every car in chosen { offers.has(car) }
-    invariant every at, car in chosen { comes_after(car, chosen[..at], offers, balances) }
 
+    // The queue is in order, so no family that's further behind is still to come.
+    invariant every car in chosen { comes_after(car, chosen, offers, balances) }
     invariant every car in queue { skips_nobody(car, chosen, queue[..done], balances) }
     invariant every car in chosen { skips_nobody(car, queue[..done], queue, balances) }
 
@@ -98,15 +99,17 @@ pub fn choose(offers: [Offer], balances: [Integer], child_count: Size) -> List<O
     invariant every later in index..chosen.size { chosen[later].seats > spare_seats }
 
     invariant every car in chosen { offers.has(car) }
+    invariant every car in chosen { car.seats > 0 }
     invariant is_in_order(chosen, balances)
+
+    // When a car is looked at, every family that's further behind is still going.
     invariant every earlier in 0..index { skips_nobody(chosen[earlier], chosen, offers, balances) }
+    invariant every earlier in 0..index { comes_after(chosen[earlier], chosen, offers, balances) }
+
+    // So if it's kept, it was needed even with all of them, and is larger than any that then
+    // leaves.
     invariant every later in index..chosen.size {
       is_turn_of(chosen[later], chosen, offers, balances, child_count)
-    }
-
-    invariant every car in chosen { car.seats > 0 }
-    invariant every earlier in 0..index {
-      comes_after(chosen[earlier], chosen[..earlier], offers, balances)
     }
 
     invariant every later in index..chosen.size {
@@ -129,11 +132,11 @@ spec fn skips_nobody(car: Offer, going: [Offer], free: [Offer], balances: [Integ
   seats_below(level, going, balances) == seats_below(level, free, balances)
 }
 
-// `earlier` has every car with a seat whose family is further behind than this car's.
-spec fn comes_after(car: Offer, earlier: [Offer], free: [Offer], balances: [Integer]) -> Bool {
+// `going` has every car with a seat whose family is further behind than this car's.
+spec fn comes_after(car: Offer, going: [Offer], free: [Offer], balances: [Integer]) -> Bool {
   every other in free {
     if other.seats > 0 and balance_of(other.driver, balances) < balance_of(car.driver, balances) {
-      earlier.has(other)
+      going.has(other)
     }
   }
 }

@@ -95,6 +95,8 @@ fn board(edit cars: [Car], children: [Child], choice: Choice) -> List<Child> {
 
   claim room_in(cars) - result.size == room_in(old cars) - children.size
   claim cars.map(car => car.offer) == (old cars).map(car => car.offer)
+
+  // No car is filled past its seats, and a full one keeps just the riders that it had.
   claim every index, car in cars {
     car.riders.size <= car.offer.seats or car.riders == (old cars)[index].riders
   }
@@ -103,11 +105,13 @@ fn board(edit cars: [Car], children: [Child], choice: Choice) -> List<Child> {
     if car.riders.size >= car.offer.seats { cars[index].riders == car.riders }
   }
 
+  // Those who are left stay in the order given.
   claim every child in result { children.has(child) }
   claim every j in 0..result.size {
     every i in 0..j { appears_before(children, result[i], result[j]) }
   }
 
+  // The two rounds of `arrange` each give one of its rules about who is left.
   claim if choice == :own_car and in_own_cars(old cars) {
     in_own_cars(cars) and takes_own_first(cars, result)
   }
@@ -130,6 +134,7 @@ fn board(edit cars: [Car], children: [Child], choice: Choice) -> List<Child> {
       in_own_cars(cars) and takes_own_first(cars, left)
     }
 
+    // Once a child is left, every car is full, so nobody later gets a seat.
     invariant if choice == :any_car and not left.is_empty() {
       every car in cars { car.riders.size >= car.offer.seats }
     }
