@@ -13,10 +13,11 @@
 
 ## Rules that must always hold
 1. Our credits and debts add up to exactly zero.
-2. We're never charged for a trip that our children missed.
+2. We're never charged for a trip that our children missed, and pay equally for one that we share.
 3. No car is given more children than it has seats.
 4. Nobody is asked to drive when they can't, or to drive two cars at once.
-5. Every child who needs a ride gets one seat or is named, and is named only if no seat is left.
+5. Every child who needs a ride gets one seat or is named, and is named only if no seat is left. No
+   other child gets a seat.
 6. The families furthest behind drive first, and no car goes that could stay home.
 
 ## Other rules
@@ -26,8 +27,9 @@
 - Of families that are level, one whose child is riding drives first, and then the first in the file.
 - Children ride in their own family's car if it's going and has room. Brothers and sisters are kept
   together where that's easy, but are split up before a seat is left empty.
-- If seats run short, the drivers' children get them first, and then those of the families furthest
-  ahead. So one child of a family may have a seat while another is named as having none.
+- If seats run short, the drivers' children get them first, even those who don't fit in their own
+  car, and then those of the families furthest ahead. Ties go by the order of the file. So one child
+  of a family may have a seat while another is named as having none.
 - Every `trip` line counts, whatever its date. It isn't checked against seats or availability, which
   may have changed since, but a child can't be in two trips on one run.
 - A trip that's already recorded in the planned week stands. Its children and its driver are left

@@ -48,19 +48,45 @@ A time is a weekday, a date or a range of either. Add `am` for just the way to s
 just the way home.
 
 ## What's proved
-These hold for the carpool as it was read from the file.
+These hold for the carpool as it was read from the file, whenever the program reaches an answer. The
+proofs stop at the balances and the plan, before they're printed.
+
+**Standings**
 - The families' credits and debts add up to exactly zero. Each is the trips that the family drove,
-  less its charges, and nobody is charged for a trip that their children missed. Nothing is proved
-  about Python, so its shares are checked on every call, and a wrong one stops the program.
+  less its charges.
+- Each trip is paid for exactly, in equal shares, by the families whose children were in the car.
+  Nobody is charged for a trip that their children missed.
+- The trips that count are the file's, and then just those that the plan proposes. Each run is
+  planned by the standings that the file and the runs before it leave.
+
+**Drivers**
 - No planned car has more children than seats, or a driver who isn't free, and nobody is given two
   cars on one run.
-- Every child who needs a ride gets exactly one seat or is listed as having none, and no more are
-  left than if every free car went full.
-- No car is chosen if the other chosen cars have seats for everyone.
+- Those furthest behind drive first. A family drives only if the other chosen cars, together with
+  the free cars of every family further behind, wouldn't seat everyone. So no car is needless, and
+  a family is only passed over for one that's less behind if that one's car is larger.
+
+**Children**
+- Every child who needs a ride gets exactly one seat or is listed once as having none, and no more
+  are left than if every free car went full.
+- No other child is seated or listed: not one who didn't ask, is away, is off school or is already
+  in a recorded trip on that run.
+- If seats run short, nobody drives another family's child while their own is left. Outside a
+  family's own car, seats go to the drivers' children first, and then to those of the families
+  furthest ahead.
+
+## What's checked as it runs
+Nothing is proved about Python. Its shares are checked on every call, and a missing, unequal or
+misplaced one stops the program. The rules about charges are proved from that check.
 
 ## What's only tested
-- Reading the file, which runs a weekday or a date covers, and printing the reports.
-- That the shares of a trip are equal.
-- That those furthest behind drive first. Plans are compared with a slow model on generated
-  carpools, and one sample carpool stays within two trips of even for a school year.
-- Who sits in which car, and who goes without when seats run short.
+- Reading the file, apart from a proof that no child is listed twice.
+- Which runs a weekday, a date or a range covers, and which runs make up a week.
+- That Python's answers are right, and that a right one is accepted.
+- Who comes first among families that are level, and who sits in which car.
+- The printed reports and the exit codes, and that `--as-trips` reads back as the planned trips.
+- That following the plans is fair over time. One sample carpool stays within two trips of even for
+  a school year.
+
+src/model.tests compares the drivers, the balances and who goes without with a slow model, on
+generated files that have every kind of line.
