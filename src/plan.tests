@@ -100,3 +100,29 @@ test "a recorded trip isn't planned again, and its driver isn't asked twice" {
   expect planned(text + "trip 2027-01-11 am A: Ann, Ben, Cy").is_empty()
   expect planned(text + "trip 2027-01-11 am A: Ann, Ben") == ["mon am B: Cy"]
 }
+
+// Follows the plans for 40 weeks, and counts each family's drives. All the families have the same
+// number of children and of seats, and ride and can drive on all 400 runs.
+fn drives_in_a_year(family_count: Size, children_each: Size, seats: Size) -> List<Int> {
+  var text = ""
+  for id in 0..family_count {
+    children = List<Text>.filled_by(children_each, index => "Child {id}.{index}").join(", ")
+    text.add("family F{id}: {children}\nneeds {children}: mon to fri\n")
+    text.add("seats F{id}: {seats}\ndrives F{id}: mon to fri\n")
+  }
+
+  pool = pool_file.parse(text)
+  runs = Date { year: 2027, month: 1, day: 11 }.through(Date { year: 2027, month: 10, day: 15 })
+    .filter(date => date.weekday() <= 5)
+    .flat_map(date => calendar.Leg.all.map(leg => Run { date, leg }))
+  var ledger = Ledger(pool.families)
+  _ = propose(pool, edit ledger, runs)
+  List.filled_by(family_count, id => ledger.entries.count(entry => entry.trip.driver == id))
+}
+
+// Each run takes two cars, so a family's fair part is 160 drives.
+test "no family is left to drive the second car all year" {
+  drives = drives_in_a_year(family_count: 5, children_each: 1, seats: 4)
+  expect drives.sum() == 800
+  expect drives.filter(count => count > 200) == []
+}
