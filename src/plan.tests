@@ -126,3 +126,14 @@ test "no family is left to drive the second car all year" {
   expect drives.sum() == 800
   expect drives.filter(count => count > 200) == []
 }
+
+// Even standings don't show this, since a family can drive its own children for ever at no gain.
+test "families that are alike share a year's driving, however many cars it takes" {
+  family_count = each(3..=6)
+  children_each = each(1..=3)
+  spare_seats = each(1..=4)
+  drives = drives_in_a_year(family_count, children_each, seats: children_each + spare_seats)
+
+  fair_part = drives.sum() / family_count
+  expect drives.filter(count => (count - fair_part).abs() > fair_part / 5) == []
+}
