@@ -117,7 +117,7 @@ test "a plan that seats everyone says so, and shows what's already recorded" wit
 test "a plan says why a family that's further behind doesn't drive" with scenarios {
   text = next_week + "closed: tue to wed\nseats Alvarez: 5\ndrives Alvarez: mon\nbusy Brown: mon"
   expect carpool("plan pool --week 2027-01-11", text).stdout.lines()[3..6] == [
-    "mon 2027-01-11 am  Alvarez  1 1/3 ahead    3 of 5  Ben, Mei, Awa",
+    "mon 2027-01-11 am  Alvarez  1 1/3 ahead    3 of 5  Ben, Awa, Mei",
     "",
     "Passed over on mon 2027-01-11 am, as a larger car is going anyway: Chen.",
   ]

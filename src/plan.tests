@@ -62,7 +62,14 @@ test "a tie goes to a family whose child is riding" {
 
 test "a second car is added for a fourth child" {
   expect planned(three_families + "family D: Di\nneeds Ann, Ben, Cy, Di: fri pm")
-    == ["fri pm A: Ann, Cy, Di", "fri pm B: Ben"]
+    == ["fri pm A: Ann", "fri pm B: Ben, Cy, Di"]
+}
+
+test "a driver who is a whole trip behind the other has their car filled first, on any day" {
+  day = each("mon", "tue", "wed", "thu", "fri")
+  text =
+    three_families + "family D: Di\nneeds Ann, Ben, Cy, Di: {day} pm\ntrip 2027-01-04 am C: Ann"
+  expect planned(text) == ["{day} pm A: Ann, Cy, Di", "{day} pm B: Ben"]
 }
 
 test "children are named if nobody can drive" {

@@ -1,9 +1,11 @@
 // Each offer is a family's letter and its seats. Each child is a letter of `children`, which names
-// their family. The result has each car's riders, and then who is left.
-fn seated(offers: [(Str, Int)], children: Str) -> Text {
+// their family. `ranked` has the families from the lowest rank up. The result has each car's
+// riders, and then who is left.
+fn seated(offers: [(Str, Int)], children: Str, ranked: Str = "abcd") -> Text {
   seating = arrange(
     offers.map(((family, seats)) => Offer { driver: Int(family[0]), seats }),
     children.bytes.map(letter => Child { name: "{Char(letter)}", family: Int(letter) }),
+    List<Int>.filled_by(128, letter => ranked.bytes.find_or_end(u8(letter))),
   )
 
   groups = seating.cars.map(car => car.riders) + [seating.stranded]
@@ -30,4 +32,15 @@ test "they're split up before anyone is left behind" {
 test "if seats run short, the last children are left" {
   expect seated([("a", 3)], "cbdda") == "acb|dd"
   expect seated([], "ab") == "ab"
+}
+
+test "the ranks say which car is filled first, and who gets into it" {
+  expect seated([("a", 2), ("b", 2)], "abc", ranked: "bac") == "a|bc|"
+  expect seated([("a", 2), ("b", 2)], "abcd", ranked: "abdc") == "ad|bc|"
+}
+
+test "the ranks never split up a family, or decide who is left" {
+  ranked = each("abcd", "badc", "dcba", "cdab")
+  expect seated([("a", 2), ("b", 1)], "cdd", ranked) == "dd|c|"
+  expect seated([("a", 2)], "cda", ranked) == "ac|d"
 }
