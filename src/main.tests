@@ -171,3 +171,10 @@ test "nothing is printed if Python's answer is wrong" with scenarios {
   expect carpool("standings pool", history)
     == CommandResult { exit_code: 3, stderr: "carpool: Python divided a trip wrongly\n" }
 }
+
+test "a line isn't lost in the comment above it, whichever break is between them" with scenarios {
+  line_break = each("\r", "\u{2028}")
+  text = next_week + "# Chen's car is at the garage.{line_break}busy Chen: 2027-01-11\n"
+  result = carpool("plan pool --week 2027-01-11 --as-trips", text)
+  expect result.stdout.lines()[1] == "trip 2027-01-11 am Brown: Ben, Awa"
+}
