@@ -239,6 +239,35 @@ test "a plan's trip lines read back as its trips, and leave nothing more to driv
 
 fn sorted_names(children: [Child]) -> List<Text> { children.map(child => child.name).sorted() }
 
+// Unicode's list of what always ends a line.
+const line_breaks: List<Text> = [
+  "\n",
+  "\r\n",
+  "\r",
+  "\u{b}",
+  "\u{c}",
+  "\u{85}",
+  "\u{2028}",
+  "\u{2029}",
+]
+
+test "every line is read and counted, whatever comments and breaks are around it" (seed: u64) {
+  plain = random_world(seed).text
+  var rng = random.new(seed), text = ""
+  for line in plain.lines() {
+    comment = if rng.below(2) == 0 { " # closed: mon" } else { "" }
+    text.add("{line}{comment}{line_breaks[rng.below(line_breaks.size)]}")
+  }
+
+  expect pool_file.parse(text) == pool_file.parse(plain)
+  _ = pool_file.parse(text + "a mistake") catch e {
+    expect e.number == plain.lines().size + 1
+    return
+  }
+
+  panic("the last line wasn't read")
+}
+
 // Lists the cells of each line that starts with `start`.
 fn rows_of(report: Str, start: Str) -> List<List<Text>> {
   report.lines().filter(line => line.starts_with(start)).map(line => {
