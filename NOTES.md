@@ -40,4 +40,5 @@
 - A week runs from Monday to Sunday, and "next week" goes by the computer's time zone.
 - Names ignore case, and no two families or two children may share one.
 - A family has one car. With no `seats` line, or with 0 seats, it's never asked to drive.
+- Any kind of line break ends a line and its comment, including a lone CR and Unicode's separators.
 - The first mistake in the file stops the command, and is reported with its line.

@@ -36,13 +36,32 @@ pub fn parse(text: Str) -> Pool {
   claim if succeeds { result.lists_each_child_once() }
 
   var reader = Reader {}
-  for index, line in text.lines() {
+  plain = with_plain_line_breaks(text)
+  for index, line in plain.lines() {
     content = unicode.trim(line.cut('#').0)
     if content.is_empty() { continue }
     reader.read_line(content) catch e { fail BadLine { number: index + 1, message: e.message } }
   }
 
   reader.pool
+}
+
+// An editor may show any of these as a new line. If one were missed, a comment would hide the line
+// below it. CR LF comes first, so that it counts once.
+const other_line_breaks: List<Text> = [
+  "\r\n",
+  "\r",
+  "\u{b}",
+  "\u{c}",
+  "\u{85}",
+  "\u{2028}",
+  "\u{2029}",
+]
+
+fn with_plain_line_breaks(text: Str) -> Text {
+  var plain: Text = text
+  for line_break in other_line_breaks { plain = plain.replace(line_break, "\n") }
+  plain
 }
 
 fn Reader.read_line(edit self, line: Str) {
