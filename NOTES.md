@@ -4,20 +4,36 @@
 - **Does a family with two children in a car pay twice?** The spec divides a trip "among the
   families who used it", so each family pays one equal share, however many of its children rode.
 - **Are two cars on one school run one trip or two?** Two. Each is divided among the families in
-  that car, so nobody pays for a car that their children weren't in.
+  that car, so nobody pays for a car that their children weren't in. But driving only your own
+  children then earns nothing, so even standings can hide uneven driving. A family that's behind, and
+  whose three children fill its car, can drive 400 runs a year while the others drive 100. Like
+  families can differ too: with 3, 3, 2, 2 and 1 children and 4, 4, 3, 4 and 4 seats, the first
+  drives 333 runs and the second 200. The alternative is to divide all of a run's cars among all of
+  its families, which evens this out, and changes the standings of existing files.
 - **When is a second car "necessary"?** When the family furthest behind can't seat everyone. But a
   car stays home if the other chosen cars have room for its riders, since it would spare nobody a
   drive. So two small cars may go while a van that's ahead rests, and a lone small car among vans
-  can stay behind until there's a run that it fits.
+  can stay behind until there's a run that it fits. If none fits, it never drives, and can end a year
+  80 trips behind. The alternative is to send it along with a van. Nor is there any limit on the debt
+  of a family that offers too few runs: a year of example.txt leaves Evans 23 trips behind.
 - **May there be a third car?** Yes. No child is left without a ride while a free car stays home.
+- **Should a `trip` line be questioned when the file contradicts it?** It isn't. A child who is `away`
+  is still charged. If next week's trips are added early and their driver is then `busy`, the plan
+  still says that every child has a ride. The alternative is to warn, or to refuse the line.
+- **May a family have two `trip` lines on one run?** Yes, and it earns two trips, as for a second
+  round. So a forgotten rider has to go on the first line. The alternative is to refuse the second.
+- **Should a recorded car's empty seats be used?** They aren't, so a child can be named as having no
+  ride while that car has room. The alternative is to propose adding them to it.
+- **Who goes without when seats run short?** The families furthest behind. One with no car is always
+  behind, so it can be the same child every week. The alternative is to take turns.
 
 ## Rules that must always hold
 1. Our credits and debts add up to exactly zero.
 2. We're never charged for a trip that our children missed, and pay equally for one that we share.
 3. No car is given more children than it has seats.
 4. Nobody is asked to drive when they can't, or to drive two cars at once.
-5. Every child who needs a ride gets one seat or is named, and is named only if no seat is left. No
-   other child gets a seat.
+5. Every child who needs a ride gets one seat or is named, and is named only if every free car is
+   full. No other child gets a seat.
 6. The families furthest behind drive first, and no car goes that could stay home.
 
 ## Other rules

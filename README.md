@@ -51,6 +51,9 @@ just the way home.
 These hold for the carpool as it was read from the file, whenever the program reaches an answer. The
 proofs stop at the balances and the plan, before they're printed.
 
+They take each `trip` line at its word. A child who is listed there is charged and counts as having a
+ride, even if an `away` line says that they weren't there, or a `busy` line that the driver can't go.
+
 **Standings**
 - The families' credits and debts add up to exactly zero. Each is the trips that the family drove,
   less its charges.
@@ -83,10 +86,12 @@ misplaced one stops the program. The rules about charges are proved from that ch
 - Reading the file, apart from a proof that no child is listed twice.
 - Which runs a weekday, a date or a range covers, and which runs make up a week.
 - That Python's answers are right, and that a right one is accepted.
+- That the command gives the planner the file's standings and the week that you asked for.
 - Who comes first among families that are level, and who sits in which car.
 - The printed reports and the exit codes, and that `--as-trips` reads back as the planned trips.
-- That following the plans is fair over time. One sample carpool stays within two trips of even for
-  a school year.
+- That following the plans is fair over time. Over a school year, one sample carpool stays within
+  two trips of even, and where all the families are alike, each drives within a fifth of its fair
+  part. It isn't so for every carpool: see the open questions in [NOTES.md](NOTES.md).
 
 src/model.tests compares the drivers, the balances and who goes without with a slow model, on
 generated files that have every kind of line.
