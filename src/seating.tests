@@ -5,7 +5,7 @@ fn seated(offers: [(Str, Int)], children: Str, ranked: Str = "abcd") -> Text {
   seating = arrange(
     offers.map(((family, seats)) => Offer { driver: Int(family[0]), seats }),
     children.bytes.map(letter => Child { name: "{Char(letter)}", family: Int(letter) }),
-    List<Int>.filled_by(128, letter => ranked.bytes.find_or_end(u8(letter))),
+    List<Int>.filled_by(256, letter => ranked.bytes.find_or_end(u8(letter))),
   )
 
   groups = seating.cars.map(car => car.riders) + [seating.stranded]
