@@ -108,23 +108,36 @@ test "a recorded trip isn't planned again, and its driver isn't asked twice" {
   expect planned(text + "trip 2027-01-11 am A: Ann, Ben") == ["mon am B: Cy"]
 }
 
-// Follows the plans for 40 weeks, and counts each family's drives. All the families have the same
-// number of children and of seats, and ride and can drive on all 400 runs.
-fn drives_in_a_year(family_count: Size, children_each: Size, seats: Size) -> List<Int> {
+data Household { children: Size, seats: Size }
+
+// Follows the plans for some weeks, and counts each family's drives. All the families ride and can
+// drive on each week's ten runs.
+fn drives_after(weeks: Size, households: [Household]) -> List<Int> {
   var text = ""
-  for id in 0..family_count {
-    children = List<Text>.filled_by(children_each, index => "Child {id}.{index}").join(", ")
+  for id, household in households {
+    children = List<Text>.filled_by(household.children, index => "Child {id}.{index}").join(", ")
     text.add("family F{id}: {children}\nneeds {children}: mon to fri\n")
-    text.add("seats F{id}: {seats}\ndrives F{id}: mon to fri\n")
+    text.add("seats F{id}: {household.seats}\ndrives F{id}: mon to fri\n")
   }
 
   pool = pool_file.parse(text)
-  runs = Date { year: 2027, month: 1, day: 11 }.through(Date { year: 2027, month: 10, day: 15 })
+  monday = Date { year: 2027, month: 1, day: 11 }
+  runs = monday.through(monday.plus_days(7 * weeks - 1) else panic("too many weeks"))
     .filter(date => date.weekday() <= 5)
     .flat_map(date => calendar.Leg.all.map(leg => Run { date, leg }))
   var ledger = Ledger(pool.families)
-  _ = propose(pool, edit ledger, runs)
-  List.filled_by(family_count, id => ledger.entries.count(entry => entry.trip.driver == id))
+  trips = propose(pool, edit ledger, runs).flat_map(proposal => proposal.trips())
+  List.filled_by(households.size, id => trips.count(trip => trip.driver == id))
+}
+
+fn drives_in_a_year(family_count: Size, children_each: Size, seats: Size) -> List<Int> {
+  drives_after(weeks: 40, List.filled(family_count, Household { children: children_each, seats }))
+}
+
+test "a family whose children fill its car drives no more than the others" {
+  others = List.filled(4, Household { children: 1, seats: 4 })
+  expect drives_after(weeks: 36, [Household { children: 3, seats: 3 }] + others)
+    == [144, 144, 144, 144, 144]
 }
 
 // Each run takes two cars, so a family's fair part is 160 drives.
