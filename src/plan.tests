@@ -1,3 +1,4 @@
+import random
 import time { Date }
 import ./calendar
 import ./pool { names }
@@ -156,4 +157,16 @@ test "families that are alike share a year's driving, however many cars it takes
 
   fair_part = drives.sum() / family_count
   expect drives.filter(count => (count - fair_part).abs() > fair_part / 5) == []
+}
+
+test "families with equal seats take equal turns, however many children each has" (seed: u64) {
+  var rng = random.new(seed), households = List<Household>()
+  seats = rng.below(8)
+  family_count = 1 + rng.below(7)
+  for _ in 0..family_count {
+    households.push(Household { children: 1 + rng.below(5), seats })
+  }
+
+  drives = drives_after(weeks: 1 + rng.below(4), households)
+  expect drives.filter(count => drives.any(other => count > other + 1)) == []
 }
