@@ -3,13 +3,6 @@
 ## Open questions
 - **Does a family with two children in a car pay twice?** The spec divides a trip "among the
   families who used it", so each family pays one equal share, however many of its children rode.
-- **Are two cars on one school run one trip or two?** Two. Each is divided among the families in
-  that car, so nobody pays for a car that their children weren't in. But driving only your own
-  children then earns nothing, so even standings can hide uneven driving. A family that's behind, and
-  whose three children fill its car, can drive 400 runs a year while the others drive 100. Like
-  families can differ too: with 3, 3, 2, 2 and 1 children and 4, 4, 3, 4 and 4 seats, the first
-  drives 333 runs and the second 200. The alternative is to divide all of a run's cars among all of
-  its families, which evens this out, and changes the standings of existing files.
 - **When is a second car "necessary"?** When the family furthest behind can't seat everyone. But a
   car stays home if the other chosen cars have room for its riders, since it would spare nobody a
   drive. So two small cars may go while a van that's ahead rests, and a lone small car among vans
@@ -29,12 +22,15 @@
 
 ## Rules that must always hold
 1. Our credits and debts add up to exactly zero.
-2. We're never charged for a trip that our children missed, and pay equally for one that we share.
+2. The families with a child on a run pay equally for all of its cars, and no other family pays.
 3. No car is given more children than it has seats.
 4. Nobody is asked to drive when they can't, or to drive two cars at once.
 5. Every child who needs a ride gets one seat or is named, and is named only if every free car is
    full. No other child gets a seat.
 6. The families furthest behind drive first, and no car goes that could stay home.
+7. If we all start even, have equal seats, and ride and are free on every run, our planned drives
+   differ by one at most, however many children each of us has.
+8. Adding a plan's trip lines gives exactly the standings that it foretold.
 
 ## Other rules
 - `busy`, `away` and `closed` always win over `drives` and `needs`, whatever their order.
@@ -52,7 +48,10 @@
 - Every `trip` line counts, whatever its date. It isn't checked against seats or availability, which
   may have changed since, but a child can't be in two trips on one run.
 - A trip that's already recorded in the planned week stands. Its children and its driver are left
-  out of that run's plan, and nobody is added to its car.
+  out of that run's plan, and nobody is added to its car. Any other drivers for that run are chosen
+  by standings that count its recorded cars alone, and then all of its cars are divided together.
+- `standings` counts cars in its heading and under Drove, and one share for each run under "Shares
+  used". `explain` has a row for each run, with drivers and riders in the order of the trip lines.
 - A week runs from Monday to Sunday, and "next week" goes by the computer's time zone.
 - Names ignore case, and no two families or two children may share one.
 - A family has one car. With no `seats` line, or with 0 seats, it's never asked to drive.

@@ -3,8 +3,9 @@
 Keeps a school carpool fair. You keep one text file of families, cars, needs and past trips, and
 `carpool` says where each family stands and proposes next week's drivers.
 
-Each car's trip earns its driver 1. Python's `fractions` module divides that 1 equally among the
-families whose children were in the car. Those furthest behind drive next, and more cars are added
+A run is one date's journey to school or back, and each car's trip on it earns its driver 1. Python's
+`fractions` module divides the run's cars equally among the families with a child in any of them, so
+two cars and three families is 2/3 each. Those furthest behind drive next, and more cars are added
 until every child has a seat.
 
 ## Running it
@@ -12,7 +13,7 @@ Build it with `stet release -o out/carpool`, which needs Python 3.11 or later an
 everything in out/ together.
 
     out/carpool standings example.txt               # who is behind, and by how much
-    out/carpool explain example.txt Brown           # one family, trip by trip
+    out/carpool explain example.txt Brown           # one family, run by run
     out/carpool plan example.txt                    # next week's drivers
     out/carpool plan example.txt --week 2027-01-11  # the week that has this date
     out/carpool plan example.txt --week 2027-01-11 --as-trips
@@ -20,9 +21,9 @@ everything in out/ together.
 A plan starts like this, and goes on to name each child who has no ride:
 
     Run                Driver   Standing then  Seats   Riders
-    mon 2027-01-11 am  Alvarez  1 1/2 behind   4 of 4  Ana, Luis, Ben, Mei
+    mon 2027-01-11 am  Alvarez  1 1/6 behind   4 of 4  Ana, Luis, Ben, Mei
     mon 2027-01-11 pm  Brown    1 1/3 behind   3 of 3  Ana, Luis, Mei
-    mon 2027-01-11 pm  Evans    1/2 behind     1 of 3  Tom
+    mon 2027-01-11 pm  Evans    2/3 behind     1 of 3  Tom
 
 The program never changes your file. `--as-trips` prints the plan as `trip` lines: once the week is
 over, add them to the file, and correct any that went differently.
@@ -57,10 +58,12 @@ ride, even if an `away` line says that they weren't there, or a `busy` line that
 **Standings**
 - The families' credits and debts add up to exactly zero. Each is the trips that the family drove,
   less its charges.
-- Each trip is paid for exactly, in equal shares, by the families whose children were in the car.
-  Nobody is charged for a trip that their children missed.
+- Each run's cars are paid for exactly, in equal shares, by the families with a child in any of
+  them. Nobody is charged for a run that their children missed.
 - The trips that count are the file's, and then just those that the plan proposes. Each run is
   planned by the standings that the file and the runs before it leave.
+- The standings at the end of a plan are those of the file's trips and the plan's together, even
+  where a run has both recorded and planned cars.
 
 **Drivers**
 - No planned car has more children than seats, or a driver who isn't free, and nobody is given two
@@ -86,12 +89,12 @@ misplaced one stops the program. The rules about charges are proved from that ch
 - Reading the file, apart from a proof that no child is listed twice.
 - Which runs a weekday, a date or a range covers, and which runs make up a week.
 - That Python's answers are right, and that a right one is accepted.
-- That the command gives the planner the file's standings and the week that you asked for.
+- That the command gives the planner the week that you asked for.
 - Who comes first among families that are level, and who sits in which car.
 - The printed reports and the exit codes, and that `--as-trips` reads back as the planned trips.
 - That following the plans is fair over time. Over a school year, one sample carpool stays within
-  two trips of even, and where all the families are alike, each drives within a fifth of its fair
-  part. It isn't so for every carpool: see the open questions in [NOTES.md](NOTES.md).
+  two trips of even, and families that start even, have equal seats, and ride and are free on every
+  run are never more than one drive apart. Others can drift: see [NOTES.md](NOTES.md).
 
 src/model.tests compares the drivers, the balances and who goes without with a slow model, on
 generated files that have every kind of line.

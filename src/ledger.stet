@@ -1,38 +1,42 @@
-// Keeps each family's credit or debt. Python divides the trips, and nothing can be proved about
+// Keeps each family's credit or debt. Python divides the runs, and nothing can be proved about
 // Python, so each of its answers is checked here before it changes a balance.
 import big { Integer }
+import ./calendar { Run }
+import ./fair_share {
+  are_standings_after, cars_on, earned_by, gain_from, owed_by, runs_in, users_of,
+}
 import ./pool { Family, FamilyId, Trip }
-import ./shares { Share, Shares }
+import ./shares { Share, Shares, Usage }
 
 pub data Charge { family: FamilyId, parts: Integer }
 
-pub data Entry { trip: Trip, charges: List<Charge> }
+// All the cars of one run, in the order that they were recorded, and who pays for them.
+pub data Entry { trips: List<Trip>, charges: List<Charge> }
 
 // Every amount is a whole number of parts, and `whole` parts make one trip. They're big integers
 // because `whole` outgrows an Int at 43 families.
 pub type Ledger {
   pub readonly whole: Integer,
   pub readonly balances: List<Integer>,
-  pub readonly entries: List<Entry>,
+  pub readonly entries: Map<Run, Entry>,
 }
   claim @whole.value() > 0
+  claim every _, entry in @entries { not entry.trips.is_empty() }
 
   // The credits and debts add up to exactly zero.
   claim sum_of(@balances) == 0
 
-  // Nobody is charged for a trip that their children missed.
-  claim every entry in @entries {
-    every charge in entry.charges {
-      any child in entry.trip.riders { child.family == charge.family }
-    }
+  // Nobody is charged for a run that their children missed.
+  claim every _, entry in @entries {
+    every charge in entry.charges { users_of(entry.trips).has(charge.family) }
   }
 
-  // Each trip is paid for exactly, and every family in the car pays the same.
-  claim every entry in @entries { is_split_equally(entry, @whole.value()) }
+  // Each run is paid for exactly, and every family on it pays the same.
+  claim every _, entry in @entries { is_split_equally(entry, @whole.value()) }
 
   // Nothing else moves a balance: it's the trips that the family drove, less its charges.
   claim every family, balance in @balances {
-    balance.value() == @entries.sum(entry => change_for(family, entry, @whole.value()))
+    balance.value() == @entries.values().sum(entry => change_for(family, entry, @whole.value()))
   }
 
 spec fn sum_of(balances: [Integer]) -> Int { balances.sum(balance => balance.value()) }
@@ -40,7 +44,7 @@ spec fn sum_of(balances: [Integer]) -> Int { balances.sum(balance => balance.val
 spec fn sum_charged(charges: [Charge]) -> Int { charges.sum(charge => charge.parts.value()) }
 
 spec fn change_for(family: Int, entry: Entry, whole: Int) -> Int {
-  (if entry.trip.driver == family { whole } else { 0 }) - charged_to(family, entry.charges)
+  earned_by(family, entry.trips, whole) - charged_to(family, entry.charges)
 }
 
 spec fn charged_to(family: Int, charges: [Charge]) -> Int {
@@ -48,23 +52,54 @@ spec fn charged_to(family: Int, charges: [Charge]) -> Int {
 }
 
 spec fn is_split_equally(entry: Entry, whole: Int) -> Bool {
-  sum_charged(entry.charges) == whole and every child in entry.trip.riders {
-    every other in entry.trip.riders {
-      charged_to(child.family, entry.charges) == charged_to(other.family, entry.charges)
-    }
+  sum_charged(entry.charges) == whole * entry.trips.size and every family: FamilyId {
+    charged_to(family, entry.charges) == owed_by(family, entry.trips, whole)
   }
 }
 
-pub spec fn Ledger.trips(self) -> [Trip] { @entries.map(entry => entry.trip) }
+// The ledger has these trips, and no others.
+pub spec fn Ledger.holds(self, trips: [Trip]) -> Bool {
+  every run: Run { @trips_on(run) == cars_on(run, trips) }
+}
 
-// These were every family's balances after the ledger's first `trip_count` trips.
-pub spec fn Ledger.stood_at(self, balances: [Integer], trip_count: Int) -> Bool {
-  0 <= trip_count <= @entries.size
-    and balances.size == @balances.size
-    and every family, balance in balances {
-      balance.value()
-        == @entries[..trip_count].sum(entry => change_for(family, entry, @whole.value()))
+// It makes no difference whether a run's cars were recorded together or one after another.
+pub proof fn balances_follow_from_trips(ledger: Ledger, trips: [Trip]) {
+  require ledger.holds(trips)
+  claim are_standings_after(ledger.balances, trips, ledger.whole.value())
+
+  spec whole = ledger.whole.value()
+  spec runs = ledger.entries.keys()
+  prove every run: Run { runs.has(run) == (ledger.trips_on(run).size > 0) }
+  prove every run: Run { runs_in(trips).has(run) == (cars_on(run, trips).size > 0) }
+  prove every run: Run {
+    runs.count_of(run) == if runs.has(run) { 1 } else { 0 }
+  }
+
+  prove every run: Run {
+    runs_in(trips).count_of(run) == if runs_in(trips).has(run) { 1 } else { 0 }
+  }
+
+  prove is_permutation(runs, runs_in(trips))
+  prove every family: FamilyId {
+    ledger.entries.values().sum(entry => change_for(family, entry, whole))
+      == runs_in(trips).sum(run => gain_from(family, cars_on(run, trips), whole))
+  } by {
+    prove every run, entry in ledger.entries { entry.trips == cars_on(run, trips) }
+    prove every run, entry in ledger.entries {
+      users_of(entry.trips) == users_of(cars_on(run, trips))
     }
+
+    prove every run, entry in ledger.entries {
+      change_for(family, entry, whole) == gain_from(family, cars_on(run, trips), whole)
+    }
+
+    prove every i in 0..runs.size {
+      change_for(family, ledger.entries.values()[i], whole)
+        == gain_from(family, cars_on(runs[i], trips), whole)
+    }
+
+    permutation_sum(runs, runs_in(trips), run => gain_from(family, cars_on(run, trips), whole))
+  }
 }
 
 pub data WrongShares {}
@@ -76,24 +111,54 @@ pub fn Ledger.new(families: [Family]) -> Ledger {
 
   whole = Shares.common_denominator(families.size)
   if whole.sign() <= 0 { fail WrongShares {} }
-  Ledger { whole, balances: List.filled(families.size, Integer.from_int(0)), entries: [] }
+  Ledger { whole, balances: List.filled(families.size, Integer.from_int(0)), entries: Map() }
 }
 
-// Credits each driver with one trip, and charges it to the families whose children rode.
+fn Ledger.trips_on(self, run: Run) -> [Trip] {
+  if @entries.get(run) is some(entry) { entry.trips } else { [] }
+}
+
+// Credits each driver with one trip, and charges each run's trips to the families whose children
+// were on it. If a run already has cars here, they're divided again with the new ones.
 pub fn Ledger.record(edit self, trips: [Trip]) {
   require every trip in trips { not trip.riders.is_empty() }
-  claim if succeeds { @trips() == (old self).trips() + trips }
-
-  // The trips before these are still charged as they were.
-  claim (old @entries).is_prefix_of(@entries) and @whole == old @whole
-  claim @balances.size == (old @balances).size
-
-  divisions = Shares.divide(trips.map(trip => trip.riders.map(child => child.family)))
-  if divisions.size != trips.size { fail WrongShares {} }
-  for index, trip in trips {
-    charges = divisions[index].map(share => to_charge(share, @whole) else fail WrongShares {})
-    @post(Entry { trip, charges })
+  claim if succeeds {
+    every run: Run {
+      @trips_on(run) == (old self).trips_on(run) + cars_on(run, trips)
+    }
   }
+
+  claim @whole == old @whole and @balances.size == (old @balances).size
+
+  runs = trips.group_by(trip => trip.run).into_list()
+  divisions = Shares.divide(runs.map(((run, added)) => usage_of(@trips_on(run), added)))
+  if divisions.size != runs.size { fail WrongShares {} }
+  spec groups = runs
+  prove every (run, added) in groups { added == cars_on(run, trips) }
+  prove groups.all_distinct(group => group.0)
+  prove every trip in trips {
+    any group in groups { group.0 == trip.run }
+  }
+
+  for index, (run, added) in take runs {
+    invariant every each: Run {
+      @trips_on(each)
+        == (old self).trips_on(each)
+          + if groups[..index].any(group => group.0 == each) { cars_on(each, trips) } else { [] }
+    }
+
+    charges = divisions[index].map(share => to_charge(share, @whole) else fail WrongShares {})
+    @post(run, added, charges)
+  }
+}
+
+fn usage_of(earlier: [Trip], added: [Trip]) -> Usage {
+  Usage { car_count: earlier.size + added.size, families: users(earlier) + users(added) }
+}
+
+// Lists the family of each child in these cars.
+fn users(trips: [Trip]) -> List<FamilyId> {
+  trips.flat_map(trip => trip.riders.map(child => child.family))
 }
 
 // Returns none unless the share is a positive, whole number of parts.
@@ -103,49 +168,89 @@ fn to_charge(share: Share, whole: Integer) -> Charge? {
   Charge { family: share.family, parts: division.quotient }
 }
 
-fn Ledger.post(edit self, take entry: Entry) {
-  if not charges_its_users(entry) or not are_equal_shares(entry.charges, @whole) {
-    fail WrongShares {}
+// Adds cars to a run. `charges` are for the whole run, and replace any that it had.
+fn Ledger.post(edit self, run: Run, take added: List<Trip>, take charges: List<Charge>) {
+  require not added.is_empty()
+  claim if succeeds {
+    every each: Run {
+      @trips_on(each) == (old self).trips_on(each) + if each == run { old added } else { [] }
+    }
   }
 
-  transfer(edit @balances, entry, @whole)
-  @entries.push(entry)
+  claim @whole == old @whole and @balances.size == (old @balances).size
+
+  if not is_fair(charges, usage_of(@trips_on(run), added), @whole) { fail WrongShares {} }
+
+  edit entry = @entries.get_or_insert(run, Entry { trips: [], charges: [] })
+  credit_drivers(edit @balances, added, @whole)
+  refund(edit @balances, entry.charges)
+  collect(edit @balances, charges)
+  entry.trips.append(added)
+  entry.charges = charges
 }
 
-fn transfer(edit balances: [Integer], entry: Entry, whole: Integer) {
-  claim sum_of(balances) == sum_of(old balances) + whole.value() - sum_charged(entry.charges)
+fn credit_drivers(edit balances: [Integer], trips: [Trip], whole: Integer) {
+  claim sum_of(balances) == sum_of(old balances) + whole.value() * trips.size
   claim every family, balance in balances {
-    balance.value() == (old balances)[family].value() + change_for(family, entry, whole.value())
+    balance.value() == (old balances)[family].value() + earned_by(family, trips, whole.value())
   }
 
-  driver = entry.trip.driver
-  balances[driver] = balances[driver].add(whole)
-  spec credited = balances
-  for done, charge in entry.charges {
-    invariant sum_of(balances) == sum_of(credited) - sum_charged(entry.charges[..done])
+  for trip in trips { balances[trip.driver] = balances[trip.driver].add(whole) }
+}
 
+fn refund(edit balances: [Integer], charges: [Charge]) {
+  claim sum_of(balances) == sum_of(old balances) + sum_charged(charges)
+  claim every family, balance in balances {
+    balance.value() == (old balances)[family].value() + charged_to(family, charges)
+  }
+
+  for charge in charges {
+    balances[charge.family] = balances[charge.family].add(charge.parts)
+  }
+}
+
+fn collect(edit balances: [Integer], charges: [Charge]) {
+  claim sum_of(balances) == sum_of(old balances) - sum_charged(charges)
+  claim every family, balance in balances {
+    balance.value() == (old balances)[family].value() - charged_to(family, charges)
+  }
+
+  for charge in charges {
     balances[charge.family] = balances[charge.family].sub(charge.parts)
   }
 }
 
-fn charges_its_users(entry: Entry) -> Bool {
-  riders = entry.trip.riders
-  entry.charges.all(charge => riders.any(child => child.family == charge.family))
-    and riders.all(child => entry.charges.any(charge => charge.family == child.family))
-}
-
-// A family that's listed twice would pay double, though each of its charges looks right.
-fn are_equal_shares(charges: [Charge], whole: Integer) -> Bool {
-  claim if result { sum_charged(charges) == whole.value() }
+fn is_fair(charges: [Charge], usage: Usage, whole: Integer) -> Bool {
+  spec users = SpecSet.of(usage.families)
+  spec cost = whole.value() * usage.car_count
+  claim if result { sum_charged(charges) == cost }
   claim if result {
-    every charge in charges {
-      charged_to(charge.family, charges) == charges[0].parts.value()
+    every charge in charges { users.has(charge.family) }
+  }
+
+  claim if result {
+    every family: FamilyId {
+      charged_to(family, charges) == if users.has(family) { cost / users.size() } else { 0 }
     }
   }
 
-  total(charges).compare(whole) == 0
-    and charges.all(charge => charge.parts == charges[0].parts)
-    and charges.all(charge => charges.count(other => other.family == charge.family) == 1)
+  // A family that's listed twice would pay double, though each of its charges looks right.
+  charged = Set.of(charges.map(charge => charge.family))
+  if charged.size != charges.size or charged != Set.of(usage.families) { return false }
+  if not charges.all(charge => charge.parts == charges[0].parts) { return false }
+
+  prove charges.all_distinct(charge => charge.family)
+  prove every family: FamilyId {
+    users.has(family) == charges.any(charge => charge.family == family)
+  }
+
+  proof pigeonhole(charges, charge => charge.family, users.keys())
+  proof pigeonhole(users.keys(), family => family, charges.map(charge => charge.family))
+  prove users.size() == charges.size
+  prove every charge in charges { charged_to(charge.family, charges) == charge.parts.value() }
+  prove every charge in charges { sum_charged(charges) == charge.parts.value() * charges.size }
+  prove every charge in charges { charge.parts.value() == sum_charged(charges) / users.size() }
+  total(charges).compare(whole.mul_int(usage.car_count)) == 0
 }
 
 fn total(charges: [Charge]) -> Integer {
@@ -158,6 +263,10 @@ fn total(charges: [Charge]) -> Integer {
 
 pub fn Entry.charge_for(self, family: FamilyId) -> Integer {
   total(@charges.filter(charge => charge.family == family))
+}
+
+pub fn Entry.drives_by(self, family: FamilyId) -> Int {
+  @trips.count(trip => trip.driver == family)
 }
 
 pub fn Ledger.is_behind(self, family: FamilyId, other: FamilyId) -> Bool {

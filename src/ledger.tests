@@ -7,9 +7,12 @@ fn ledger_for(family_count: u8) -> Ledger {
 }
 
 // `riders` has the family of each child in the car.
-fn trip_by(driver: FamilyId, riders: [Int]) -> Trip {
+fn trip_by(driver: FamilyId, riders: [Int], day: Int = 4) -> Trip {
   Trip {
-    run: Run { date: Date { year: 2027, month: 1, day: 4 }, leg: :am },
+    run: Run {
+      date: Date { year: 2027, month: 1, day: 1 }.plus_days(day - 1) else panic("no such day"),
+      leg: :am,
+    },
     driver,
     riders: riders.map(family => Child { name: "child", family }),
   }
@@ -27,7 +30,21 @@ test "a trip is divided among the families who used it" {
   expect sixths_after([]) == "0 0 0"
   expect sixths_after([trip_by(0, [0, 1, 2])]) == "4 -2 -2"
   expect sixths_after([trip_by(0, [0, 1])]) == "3 -3 0"
-  expect sixths_after([trip_by(0, [0, 1, 2]), trip_by(1, [0, 1])]) == "1 1 -2"
+  expect sixths_after([trip_by(0, [0, 1, 2]), trip_by(1, [0, 1], day: 5)]) == "1 1 -2"
+}
+
+test "the cars of one run are divided together, wherever they're listed" {
+  expect sixths_after([trip_by(0, [0]), trip_by(1, [1, 2])]) == "2 2 -4"
+  expect sixths_after([trip_by(0, [0]), trip_by(2, [2], day: 5), trip_by(1, [1, 2])]) == "2 2 -4"
+  expect sixths_after([trip_by(0, [0]), trip_by(1, [0]), trip_by(2, [1])]) == "-3 -3 6"
+}
+
+test "a car that's added to a run later is divided with the ones that it had" {
+  var ledger = ledger_for(3)
+  ledger.record([trip_by(0, [0, 1])])
+  ledger.record([trip_by(1, [2])])
+  expect ledger.balances.map(balance => "{balance}") == ["2", "2", "-4"]
+  expect ledger.entries.size == 1
 }
 
 test "brothers and sisters share one charge" {
@@ -43,7 +60,7 @@ test "shares stay exact when their common denominator outgrows an Int" {
   var ledger = ledger_for(60), riders = List<Int>(), sum = Integer.from_int(0)
   for family in 0..60 {
     riders.push(family)
-    ledger.record([trip_by(0, riders)])
+    ledger.record([trip_by(0, riders, day: family)])
   }
 
   for balance in ledger.balances { sum = sum.add(balance) }
@@ -84,6 +101,19 @@ test "of all the ways to charge three families in sixths, only the fair one is a
   sixths = [each(0..=6), each(0..=6), each(0..=6)]
   answer = [0, 1, 2].filter(id => sixths[id] > 0).map(id => (id, sixths[id], 6))
   expect accepts(answer) == (sixths == [3, 3, 0])
+}
+
+test "an answer that leaves out a run's earlier car is refused, and changes nothing" {
+  var ledger = ledger_for(3)
+  ledger.record([trip_by(0, [0, 1])])
+  before = copy ledger
+
+  // The first forgets the earlier car's cost, and the second its riders.
+  (families, numerator, denominator) = each(([0, 1, 2], 1, 3), ([2, 2, 2], 2, 1))
+  division = Set.of(families).map(family => Share { family, numerator, denominator })
+  Shares.divide.answer_next([division])
+  expect ledger.record([trip_by(1, [2])]) fails WrongShares {}
+  expect ledger == before
 }
 
 test "equal shares are accepted in any order and in any terms" {

@@ -45,7 +45,7 @@ fn read_pool(file: cli.File) -> Pool {
 }
 
 fn ledger_of(pool: Pool) -> Ledger {
-  claim if succeeds { result.trips() == pool.trips }
+  claim if succeeds { result.holds(pool.trips) }
 
   var ledger = Ledger(pool.families)
   ledger.record(pool.trips)

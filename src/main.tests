@@ -34,18 +34,18 @@ test "the standings show how each balance comes about" with scenarios {
     Diallo   even          0      0
     Alvarez  1 1/3 ahead   3      1 2/3  2 × 1/2 + 2 × 1/3
 
-    A standing is the trips that a family drove, less its shares of the trips that it used.
+    A standing is the trips that a family drove, less its shares of the runs that it used.
 
     """
 
   expect carpool("standings pool", history) == CommandResult { stdout }
 }
 
-test "a family's standing is explained trip by trip, in order of date" with scenarios {
+test "a family's standing is explained run by run, in order of date" with scenarios {
   stdout = """
     Brown: 1/6 behind
 
-    Trip               Driver   Your riders  Earned  Used  Standing
+    Run                Drivers  Your riders  Earned  Used  Standing
     mon 2027-01-04 am  Alvarez  Ben          0       1/3   1/3 behind
     mon 2027-01-04 pm  Alvarez  Ben          0       1/2   5/6 behind
     tue 2027-01-05 am  Alvarez  Ben          0       1/3   1 1/6 behind
@@ -84,7 +84,7 @@ test "a plan has each car, names who has no ride, and shows where it leaves ever
     Run                Driver   Standing then  Seats   Riders
     mon 2027-01-11 am  Chen     1 1/6 behind   2 of 2  Mei, Awa
     mon 2027-01-11 am  Brown    1/6 behind     1 of 2  Ben
-    tue 2027-01-12 am  Brown    1/6 behind     2 of 2  Ben, Awa
+    tue 2027-01-12 am  Brown    1/6 ahead      2 of 2  Ben, Awa
     tue 2027-01-12 am  NO RIDE                         Mei
     wed 2027-01-13 am  NO RIDE                         Awa
 
@@ -92,9 +92,9 @@ test "a plan has each car, names who has no ride, and shows where it leaves ever
     No ride on wed 2027-01-13 am for Awa: no car is free.
 
     Family   Standing now  Drives  Standing after
-    Chen     1 1/6 behind  1       2/3 behind
-    Brown    1/6 behind    2       1/3 ahead
-    Diallo   even          0       1 behind
+    Chen     1 1/6 behind  1       5/6 behind
+    Brown    1/6 behind    2       2/3 ahead
+    Diallo   even          0       1 1/6 behind
     Alvarez  1 1/3 ahead   0       1 1/3 ahead
 
     """
@@ -142,7 +142,7 @@ test "a plan's trip lines can be added to the file, and give the standings that 
     .lines()[3..7]
     .map(row => row[..21].trim())
     .join("|")
-  expect rows == "Diallo   1 behind|Chen     2/3 behind|Brown    1/3 ahead|Alvarez  1 1/3 ahead"
+  expect rows == "Diallo   1 1/6 behind|Chen     5/6 behind|Brown    2/3 ahead|Alvarez  1 1/3 ahead"
 }
 
 // The simulated clock starts on Monday 1 March 2027.
@@ -177,4 +177,89 @@ test "a line isn't lost in the comment above it, whichever break is between them
   text = next_week + "# Chen's car is at the garage.{line_break}busy Chen: 2027-01-11\n"
   result = carpool("plan pool --week 2027-01-11 --as-trips", text)
   expect result.stdout.lines()[1] == "trip 2027-01-11 am Brown: Ben, Awa"
+}
+
+// The weekdays here may have begun after the trips, and the two cars of 4 January aren't adjacent.
+const two_car_runs = """
+  family Alvarez: Ana, Luis
+  family Brown: Ben
+  family Chen: Mei
+  family Diallo: Awa
+  seats Alvarez: 3
+  away Ben: mon
+  away Mei: 2027-01-04 pm
+  busy Alvarez: mon to fri
+  trip 2027-01-04 am Brown: Ben, Luis
+  trip 2027-01-04 pm Diallo: Ana, Ben
+  trip 2027-01-04 am Alvarez: Ana, Mei
+  trip 2027-01-05 am Chen: Mei, Awa
+  trip 2027-01-05 am Alvarez: Ben
+
+  """
+
+test "the standings count each car, and one share for each run" with scenarios {
+  stdout = """
+    Standings after 5 trips
+
+    Family   Standing    Drove  Used   Shares used
+    Brown    5/6 behind  1      1 5/6  2 × 2/3 + 1 × 1/2
+    Chen     1/3 behind  1      1 1/3  2 × 2/3
+    Diallo   1/3 ahead   1      2/3    1 × 2/3
+    Alvarez  5/6 ahead   2      1 1/6  1 × 2/3 + 1 × 1/2
+
+    A standing is the trips that a family drove, less its shares of the runs that it used.
+
+    """
+
+  expect carpool("standings pool", two_car_runs) == CommandResult { stdout }
+}
+
+test "a run is explained in one row, in the order of its trip lines" with scenarios {
+  stdout = """
+    Alvarez: 5/6 ahead
+
+    Run                Drivers         Your riders  Earned  Used  Standing
+    mon 2027-01-04 am  Brown, Alvarez  Luis, Ana    1       2/3   1/3 ahead
+    mon 2027-01-04 pm  Diallo          Ana          0       1/2   1/6 behind
+    tue 2027-01-05 am  Chen, Alvarez                1       0     5/6 ahead
+
+    """
+
+  expect carpool("explain pool Alvarez", two_car_runs) == CommandResult { stdout }
+}
+
+const one_morning = """
+  family Alvarez: Ana
+  family Brown: Ben
+  family Chen: Mei
+  seats Alvarez: 3
+  seats Brown: 3
+  seats Chen: 3
+  drives Alvarez: mon am
+  drives Brown: mon am
+  drives Chen: mon am
+  needs Ana, Ben, Mei: mon am
+
+  """
+
+test "a run's drivers are chosen by its recorded cars, and then all are divided together"
+    with scenarios {
+  stdout = """
+    Plan for the week of 2027-01-11
+
+    Run                Driver   Standing then  Seats   Riders
+    mon 2027-01-11 am  Alvarez  (recorded)             Ana, Ben
+    mon 2027-01-11 am  Brown    1/2 behind     1 of 3  Mei
+
+    Every child has a ride.
+
+    Family   Standing now  Drives  Standing after
+    Brown    1/2 behind    1       1/3 ahead
+    Chen     even          0       2/3 behind
+    Alvarez  1/2 ahead     0       1/3 ahead
+
+    """
+
+  text = one_morning + "trip 2027-01-11 am Alvarez: Ana, Ben\n"
+  expect carpool("plan pool --week 2027-01-11", text) == CommandResult { stdout }
 }

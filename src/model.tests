@@ -13,9 +13,15 @@ import ./pool_file
 // those that are still to be planned.
 data ModelFamily { seats: Int, free_slots: List<Int>, sixtieths: Int = 0 }
 data ModelChild { name: Text, family: Int, slots: List<Int> }
+data ModelTrip { slot: Int, driver: Int, users: List<Int> }
 
 // `text` says the same as the other fields, as the organizer would write it.
-data World { families: List<ModelFamily> = [], children: List<ModelChild> = [], text: Text = "" }
+data World {
+  families: List<ModelFamily> = [],
+  children: List<ModelChild> = [],
+  trips: List<ModelTrip> = [],
+  text: Text = "",
+}
 
 // What follows a line's colon, and the slots that it covers.
 data Times { text: Text, slots: List<Int> }
@@ -92,10 +98,20 @@ fn World.add_family(edit self, edit rng: random.Rng, closed_slots: [Int]) {
   }
 }
 
-fn World.drive(edit self, driver: Int, riders: [Text]) {
-  users = Set.of(@children.filter(child => riders.has(child.name)).map(child => child.family))
-  @families[driver].sixtieths += 60
-  for user in users { @families[user].sixtieths -= 60 / users.size }
+// Works the standings out afresh from every trip so far, one run at a time.
+fn World.drive(edit self, slot: Int, driver: Int, riders: [Text]) {
+  users = @children.filter(child => riders.has(child.name)).map(child => child.family)
+  @trips.push(ModelTrip { slot, driver, users })
+
+  for id, edit family in @families {
+    family.sixtieths = 60 * @trips.count(trip => trip.driver == id)
+  }
+
+  for each_slot in Set.of(@trips.map(trip => trip.slot)) {
+    cars = @trips.filter(trip => trip.slot == each_slot)
+    payers = Set.of(cars.flat_map(trip => trip.users))
+    for payer in payers { @families[payer].sixtieths -= 60 * cars.size / payers.size }
+  }
 }
 
 // Records up to two trips on one run, whatever the seats and schedules say. A slot below 0 or
@@ -115,7 +131,7 @@ fn World.add_trips(edit self, edit rng: random.Rng, slot: Int) {
     driver = rng.below(5)
     @text.add("trip {when} F{driver}: {riders.join(", ")}\n")
     @families[driver].free_slots.retain(other => other != slot)
-    @drive(driver, riders)
+    @drive(slot, driver, riders)
   }
 }
 
@@ -204,7 +220,7 @@ test "a week's plan and its balances agree with the model" (seed: u64) {
       expect 1 <= trip.riders.size <= seats and (stranded.is_empty() or trip.riders.size == seats)
       own = world.children.count(child => child.family == trip.driver and child.slots.has(slot))
       expect trip.riders.count(child => child.family == trip.driver) == min(own, seats)
-      world.drive(trip.driver, trip.riders.map(child => child.name))
+      world.drive(slot, trip.driver, trip.riders.map(child => child.name))
     }
   }
 

@@ -3,7 +3,8 @@ import big { Integer }
 import random
 import ./calendar { Run }
 import ./drivers { Offer, balance_of, cars_of, is_turn_of, replaces_only_smaller, seats_in }
-import ./ledger { Ledger }
+import ./fair_share { are_standings_after }
+import ./ledger { Ledger, balances_follow_from_trips }
 import ./pool { Child, FamilyId, Pool, Trip }
 import ./seating { Car, Seating, seats_given, takes_own_first, times_in }
 
@@ -25,8 +26,8 @@ spec fn trips_in(proposal: Proposal) -> [Trip] {
   })
 }
 
-spec fn cars_in(proposals: [Proposal]) -> Int {
-  proposals.sum(proposal => proposal.seating.cars.size)
+spec fn trips_after(pool: Pool, proposals: [Proposal]) -> [Trip] {
+  pool.trips + proposals.flat_map(proposal => trips_in(proposal))
 }
 
 // Each car belongs to a family that's free, goes once, and holds no more than its seats.
@@ -100,7 +101,7 @@ spec fn has_better_right(child: Child, other: Child, going: [Offer], balances: [
 
 // Each run is entered in the ledger before the next is planned, so the turn moves on.
 pub fn propose(pool: Pool, edit ledger: Ledger, runs: [Run]) -> List<Proposal> {
-  proved require pool.lists_each_child_once()
+  proved require pool.lists_each_child_once(), ledger.holds(pool.trips)
   claim if succeeds { result.map(proposal => proposal.run) == runs }
   claim if succeeds {
     every proposal in result { uses_free_cars(pool, proposal.run, proposal.seating.cars) }
@@ -140,27 +141,37 @@ pub fn propose(pool: Pool, edit ledger: Ledger, runs: [Run]) -> List<Proposal> {
     every proposal in result { strands_fairly(proposal.seating, proposal.balances) }
   }
 
-  // The ledger keeps the trips that it had, and gains just the ones that are proposed.
-  claim if succeeds {
-    ledger.trips() == (old ledger).trips() + result.flat_map(proposal => trips_in(proposal))
-  }
+  // The ledger keeps the file's trips, and gains just the ones that are proposed.
+  claim if succeeds { ledger.holds(trips_after(pool, result)) }
 
-  // Each run is planned by the standings that those earlier trips and the runs before it leave.
+  // Each run is planned by the standings that the file's trips and the runs before it leave.
   claim if succeeds {
     every index, proposal in result {
-      ledger.stood_at(proposal.balances, (old ledger).entries.size + cars_in(result[..index]))
+      proposal.balances.size == ledger.balances.size
+        and are_standings_after(
+          proposal.balances,
+          trips_after(pool, result[..index]),
+          ledger.whole.value(),
+        )
     }
+  }
+
+  // The standings at the end are the ones that the file will have once the plan is added to it.
+  claim if succeeds {
+    are_standings_after(ledger.balances, trips_after(pool, result), ledger.whole.value())
   }
 
   var proposals = List<Proposal>()
   for run in runs {
-    invariant ledger.entries.size == (old ledger).entries.size + cars_in(proposals)
+    invariant ledger.holds(trips_after(pool, proposals))
 
+    proof balances_follow_from_trips(ledger, trips_after(pool, proposals))
     proposal = Proposal { run, seating: fill_cars(pool, ledger, run), balances: ledger.balances }
     ledger.record(proposal.trips())
     proposals.push(proposal)
   }
 
+  proof balances_follow_from_trips(ledger, trips_after(pool, proposals))
   proposals
 }
 

@@ -23,7 +23,7 @@ pub fn describe(
     heading + unicode.format_table([columns] + rows, []),
     proposals.filter_map(proposal => passed_over_notice(pool, proposal)).join(""),
     who_is_stranded(proposals),
-    outlook(pool, now, after),
+    outlook(pool, proposals, now, after),
   ]
 
   sections.filter(section => not section.is_empty()).join("\n")
@@ -78,14 +78,14 @@ fn no_ride_notice(proposal: Proposal) -> Text? {
   "No ride on {proposal.run.with_weekday()} for {names(seating.stranded)}: {reason}."
 }
 
-fn outlook(pool: Pool, now: Ledger, after: Ledger) -> Text {
+fn outlook(pool: Pool, proposals: [Proposal], now: Ledger, after: Ledger) -> Text {
   var rows: List<List<Text>> = [["Family", "Standing now", "Drives", "Standing after"]]
-  planned = after.entries[now.entries.size..]
+  planned = proposals.flat_map(proposal => proposal.trips())
   for id in standings.furthest_behind_first(now) {
     rows.push([
       pool.families[id].name,
       standing(now.balances[id], now.whole),
-      "{planned.count(entry => entry.trip.driver == id)}",
+      "{planned.count(trip => trip.driver == id)}",
       standing(after.balances[id], after.whole),
     ])
   }

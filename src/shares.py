@@ -1,4 +1,4 @@
-"""Divides the effort of each trip among the families who used it."""
+"""Divides the effort of each run among the families who used it."""
 
 from fractions import Fraction
 from math import lcm
@@ -10,12 +10,12 @@ def common_denominator(family_count):
     return lcm(*range(1, family_count + 1))
 
 
-def divide_trip(riders_families):
-    # Brothers and sisters count once, since it's families that share a trip.
-    families = sorted(set(riders_families))
-    share = Fraction(1, len(families))
+def divide_run(usage):
+    # Brothers and sisters count once, since it's families that share a run.
+    families = sorted(set(usage.families))
+    share = Fraction(usage.car_count, len(families))
     return [Share(family, share.numerator, share.denominator) for family in families]
 
 
-def divide(trips):
-    return [divide_trip(trip) for trip in trips]
+def divide(runs):
+    return [divide_run(usage) for usage in runs]

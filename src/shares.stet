@@ -1,13 +1,15 @@
-// Asks Python's fractions module to divide trips. shares.py answers the port.
+// Asks Python's fractions module to divide runs. shares.py answers the port.
 import big
 
-// The part of one trip that a family pays for.
+// How many cars went on one run, and the family of each child in any of them.
+pub data Usage { car_count: Size, families: List<Size> }
+
+// How many of a run's trips a family pays for.
 pub data Share { family: Size, numerator: Int, denominator: Int }
 
 pub port Shares {
   // Returns a denominator in which any share among this many families can be written.
   common_denominator(family_count: Size) readonly -> big.Integer
 
-  // Each trip is given as the family of each child in the car.
-  divide(trips: [List<Size>]) readonly -> List<List<Share>>
+  divide(runs: [Usage]) readonly -> List<List<Share>>
 }

@@ -31,46 +31,48 @@ pub fn overview(pool: Pool, ledger: Ledger) -> Text {
   var rows: List<List<Text>> = [["Family", "Standing", "Drove", "Used", "Shares used"]]
   for id in furthest_behind_first(ledger) { rows.push(overview_row(pool, ledger, id)) }
 
-  "Standings after {ledger.entries.size.with_noun("trip", "trips")}\n\n"
+  trip_count = ledger.entries.map((_, entry) => entry.trips.size).sum()
+  "Standings after {trip_count.with_noun("trip", "trips")}\n\n"
     + unicode.format_table(rows, [])
-    + "\nA standing is the trips that a family drove, less its shares of the trips that it used.\n"
+    + "\nA standing is the trips that a family drove, less its shares of the runs that it used.\n"
 }
 
 fn overview_row(pool: Pool, ledger: Ledger, id: FamilyId) -> List<Text> {
-  var used = Integer.from_int(0), trips_by_share = Map<Integer, Int>()
-  for entry in ledger.entries {
+  var drove = 0, used = Integer.from_int(0), runs_by_share = Map<Integer, Int>()
+  for _, entry in ledger.entries {
+    drove += entry.drives_by(id)
     share = entry.charge_for(id)
     if share.is_zero() { continue }
     used = used.add(share)
-    trips_by_share.increment(share)
+    runs_by_share.increment(share)
   }
 
-  var shares = trips_by_share.entry_list()
+  var shares = runs_by_share.entry_list()
   shares.sort_with((a, b) => a.key.compare(b.key) > 0)
   [
     pool.families[id].name,
     standing(ledger.balances[id], ledger.whole),
-    "{ledger.entries.count(entry => entry.trip.driver == id)}",
+    "{drove}",
     in_trips(used, ledger.whole),
     shares.map(share => "{share.value} × {in_trips(share.key, ledger.whole)}").join(" + "),
   ]
 }
 
-// Lists each trip that a family drove or used, by date, with its standing after each.
+// Lists each run that a family drove or used, by date, with its standing after each.
 pub fn statement(pool: Pool, ledger: Ledger, id: FamilyId) -> Text {
-  var rows: List<List<Text>> = [["Trip", "Driver", "Your riders", "Earned", "Used", "Standing"]]
+  var rows: List<List<Text>> = [["Run", "Drivers", "Your riders", "Earned", "Used", "Standing"]]
   var balance = Integer.from_int(0)
-  for entry in ledger.entries.sorted_by(entry => (entry.trip.run.date, Int(entry.trip.run.leg))) {
-    trip = entry.trip
-    earned = if trip.driver == id { ledger.whole } else { Integer.from_int(0) }
+  for run in ledger.entries.keys().sorted_by(each => (each.date, Int(each.leg))) {
+    entry = ledger.entries[run]
+    earned = ledger.whole.mul_int(entry.drives_by(id))
     used = entry.charge_for(id)
     if earned.is_zero() and used.is_zero() { continue }
 
     balance = balance.add(earned).sub(used)
     rows.push([
-      trip.run.with_weekday(),
-      pool.families[trip.driver].name,
-      names(trip.riders.filter(child => child.family == id)),
+      run.with_weekday(),
+      entry.trips.map(trip => pool.families[trip.driver].name).join(", "),
+      names(entry.trips.flat_map(trip => trip.riders.filter(child => child.family == id))),
       in_trips(earned, ledger.whole),
       in_trips(used, ledger.whole),
       standing(balance, ledger.whole),

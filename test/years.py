@@ -5,7 +5,7 @@ import os
 import random
 import re
 import subprocess
-from collections import Counter
+from collections import Counter, defaultdict
 from datetime import date, timedelta
 from fractions import Fraction
 from pathlib import Path
@@ -29,12 +29,18 @@ def printed_standings(lines):
 def checked_standings(lines):
     """Works the standings out again from the trip lines. A child's name starts with their family's."""
     expected = Counter()
+    cars = Counter()
+    users = defaultdict(set)
     for line in lines:
-        if trip := re.fullmatch(r"trip \S+ [ap]m (\w+): (.*)", line):
-            users = {child.split("-")[0] for child in trip[2].split(", ")}
-            expected[trip[1]] += 1
-            for family in users:
-                expected[family] -= Fraction(1, len(users))
+        if trip := re.fullmatch(r"trip (\S+ [ap]m) (\w+): (.*)", line):
+            run, driver, riders = trip.groups()
+            expected[driver] += 1
+            cars[run] += 1
+            users[run] |= {child.split("-")[0] for child in riders.split(", ")}
+
+    for run, families in users.items():
+        for family in families:
+            expected[family] -= Fraction(cars[run], len(families))
 
     printed = printed_standings(lines)
     assert printed == dict(expected), (printed, expected)
