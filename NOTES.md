@@ -39,9 +39,8 @@
 - Of families that are level, one whose child is riding drives first, and then the first in the file.
 - Children ride in their own family's car if it's going and has room. Brothers and sisters are kept
   together where that's easy, but are split up before a seat is left empty.
-- Which car is filled first, and which other children get into it, goes by lot, so that no family is
-  always left with the emptiest car. But a driver who is a whole trip ahead of another has their car
-  filled later. The lots come from the run's date, so the same file gives the same plan.
+- Where several cars would do for a child, it's the one that's listed first in the plan. Larger
+  families are seated first, and of those that are as large, the first in the file.
 - If seats run short, the drivers' children get them first, even those who don't fit in their own
   car, and then those of the families furthest ahead. Ties go by the order of the file. So one child
   of a family may have a seat while another is named as having none.

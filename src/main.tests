@@ -117,7 +117,7 @@ test "a plan that seats everyone says so, and shows what's already recorded" wit
 test "a plan says why a family that's further behind doesn't drive" with scenarios {
   text = next_week + "closed: tue to wed\nseats Alvarez: 5\ndrives Alvarez: mon\nbusy Brown: mon"
   expect carpool("plan pool --week 2027-01-11", text).stdout.lines()[3..6] == [
-    "mon 2027-01-11 am  Alvarez  1 1/3 ahead    3 of 5  Ben, Awa, Mei",
+    "mon 2027-01-11 am  Alvarez  1 1/3 ahead    3 of 5  Ben, Mei, Awa",
     "",
     "Passed over on mon 2027-01-11 am, as a larger car is going anyway: Chen.",
   ]
@@ -261,5 +261,43 @@ test "a run's drivers are chosen by its recorded cars, and then all are divided 
     """
 
   text = one_morning + "trip 2027-01-11 am Alvarez: Ana, Ben\n"
+  expect carpool("plan pool --week 2027-01-11", text) == CommandResult { stdout }
+}
+
+test "a family whose children fill its car takes its turn with the others" with scenarios {
+  text = """
+    family Alvarez: Ana, Luis, Eva
+    family Brown: Ben
+    family Chen: Mei
+    seats Alvarez: 3
+    seats Brown: 3
+    seats Chen: 3
+    drives Alvarez: mon to fri
+    drives Brown: mon to fri
+    drives Chen: mon to fri
+    needs Ana, Luis, Eva, Ben, Mei: mon to wed am
+
+    """
+
+  stdout = """
+    Plan for the week of 2027-01-11
+
+    Run                Driver   Standing then  Seats   Riders
+    mon 2027-01-11 am  Alvarez  even           3 of 3  Ana, Luis, Eva
+    mon 2027-01-11 am  Brown    even           2 of 3  Ben, Mei
+    tue 2027-01-12 am  Chen     2/3 behind     2 of 3  Mei, Ben
+    tue 2027-01-12 am  Alvarez  1/3 ahead      3 of 3  Ana, Luis, Eva
+    wed 2027-01-13 am  Brown    1/3 behind     3 of 3  Ben, Ana, Luis
+    wed 2027-01-13 am  Chen     1/3 behind     2 of 3  Mei, Eva
+
+    Every child has a ride.
+
+    Family   Standing now  Drives  Standing after
+    Alvarez  even          2       even
+    Brown    even          2       even
+    Chen     even          2       even
+
+    """
+
   expect carpool("plan pool --week 2027-01-11", text) == CommandResult { stdout }
 }

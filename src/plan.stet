@@ -1,6 +1,5 @@
 // Proposes drivers for a list of runs.
 import big { Integer }
-import random
 import ./calendar { Run }
 import ./drivers { Offer, balance_of, cars_of, is_turn_of, replaces_only_smaller, seats_in }
 import ./fair_share { are_standings_after }
@@ -191,26 +190,7 @@ fn fill_cars(pool: Pool, ledger: Ledger, run: Run) -> Seating {
   queue.sort_by(offer => not children.any(child => child.family == offer.driver))
   going = drivers.choose(queue, ledger.balances, children.size)
   sort_by_right_to_seat(edit children, going, ledger)
-  seating.arrange(going, children, seating_ranks(run, going, ledger))
-}
-
-// The emptier a car is, the less its driver gains and the more its riders pay. If cars were filled
-// in order of standing, the last driver could stay behind and be picked for every run. So families
-// are ranked by lot, and the same run always draws the same lots.
-fn seating_ranks(run: Run, going: [Offer], ledger: Ledger) -> List<Int> {
-  var rng = random.new(2 * run.date.day_number() + Int(run.leg))
-  var ranks = List<Int>.filled_by(ledger.balances.size, rank => rank)
-  rng.shuffle(edit ranks)
-
-  // A driver who is a whole trip ahead of another goes to the back, so that one can catch up.
-  for offer in going {
-    a_trip_behind = ledger.balances[offer.driver].sub(ledger.whole)
-    if going.any(other => ledger.balances[other.driver].compare(a_trip_behind) <= 0) {
-      ranks[offer.driver] += ranks.size
-    }
-  }
-
-  ranks
+  seating.arrange(going, children)
 }
 
 // The drivers' children come first, and then those of the families furthest ahead.

@@ -63,13 +63,13 @@ test "a tie goes to a family whose child is riding" {
 
 test "a second car is added for a fourth child" {
   expect planned(three_families + "family D: Di\nneeds Ann, Ben, Cy, Di: fri pm")
-    == ["fri pm A: Ann", "fri pm B: Ben, Cy, Di"]
+    == ["fri pm A: Ann, Cy, Di", "fri pm B: Ben"]
 }
 
-test "a driver who is a whole trip behind the other has their car filled first, on any day" {
+test "the car that's listed first is filled first, on any day and at any standing" {
   day = each("mon", "tue", "wed", "thu", "fri")
-  text =
-    three_families + "family D: Di\nneeds Ann, Ben, Cy, Di: {day} pm\ntrip 2027-01-04 am C: Ann"
+  history = each("", "trip 2027-01-04 am C: Ann")
+  text = three_families + "family D: Di\nneeds Ann, Ben, Cy, Di: {day} pm\n{history}"
   expect planned(text) == ["{day} pm A: Ann, Cy, Di", "{day} pm B: Ben"]
 }
 
@@ -144,19 +144,16 @@ test "a family whose children fill its car drives no more than the others" {
 // Each run takes two cars, so a family's fair part is 160 drives.
 test "no family is left to drive the second car all year" {
   drives = drives_in_a_year(family_count: 5, children_each: 1, seats: 4)
-  expect drives.sum() == 800
-  expect drives.filter(count => count > 200) == []
+  expect drives == [160, 160, 160, 160, 160]
 }
 
-// Even standings don't show this, since a family can drive its own children for ever at no gain.
 test "families that are alike share a year's driving, however many cars it takes" {
   family_count = each(3..=6)
   children_each = each(1..=3)
   spare_seats = each(1..=4)
   drives = drives_in_a_year(family_count, children_each, seats: children_each + spare_seats)
 
-  fair_part = drives.sum() / family_count
-  expect drives.filter(count => (count - fair_part).abs() > fair_part / 5) == []
+  expect drives.filter(count => drives.any(other => count > other + 1)) == []
 }
 
 test "families with equal seats take equal turns, however many children each has" (seed: u64) {

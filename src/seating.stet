@@ -42,8 +42,7 @@ spec fn keeps_order(cars: [Car], left: [Child], children: [Child]) -> Bool {
 }
 
 // Drivers take their own children first. If seats run short, the rest go in the order given.
-// A family that's lower in `ranks` has its car filled sooner, or its children seated sooner.
-pub fn arrange(offers: [Offer], children: [Child], ranks: [Int]) -> Seating {
+pub fn arrange(offers: [Offer], children: [Child]) -> Seating {
   claim result.cars.map(car => car.offer) == offers
   claim every car in result.cars { car.riders.size <= car.offer.seats }
 
@@ -60,24 +59,22 @@ pub fn arrange(offers: [Offer], children: [Child], ranks: [Int]) -> Seating {
   claim keeps_order(result.cars, result.stranded, children)
 
   var cars = offers.map(offer => Car { offer, riders: [] })
-  var waiting = board(edit cars, children, :own_car, ranks)
-  if waiting.size <= cars.sum(car => car.room()) {
-    waiting = largest_families_first(waiting, ranks)
-  }
+  var waiting = board(edit cars, children, :own_car)
+  if waiting.size <= cars.sum(car => car.room()) { waiting = largest_families_first(waiting) }
 
   // Sorting the children who wait loses none of them.
   prove every child: Child {
     seats_given(child, cars) + times_in(child, waiting) == times_in(child, children)
   }
 
-  stranded = board(edit cars, waiting, :any_car, ranks)
+  stranded = board(edit cars, waiting, :any_car)
   Seating { cars, stranded }
 }
 
 // Brothers and sisters are likelier to find seats together while the cars are still empty.
-fn largest_families_first(children: [Child], ranks: [Int]) -> List<Child> {
+fn largest_families_first(children: [Child]) -> List<Child> {
   children.sorted_by(
-    child => (-children.count(other => other.family == child.family), ranks[child.family])
+    child => (-children.count(other => other.family == child.family), child.family)
   )
 }
 
@@ -90,7 +87,7 @@ spec fn in_own_cars(cars: [Car]) -> Bool {
 type Choice = own_car | any_car
 
 // Returns the children who didn't get a seat.
-fn board(edit cars: [Car], children: [Child], choice: Choice, ranks: [Int]) -> List<Child> {
+fn board(edit cars: [Car], children: [Child], choice: Choice) -> List<Child> {
   claim every each: Child {
     seats_given(each, cars) + times_in(each, result)
       == seats_given(each, old cars) + times_in(each, children)
@@ -154,10 +151,7 @@ fn board(edit cars: [Car], children: [Child], choice: Choice, ranks: [Int]) -> L
 
     found = match choice {
       :own_car => cars.find_where(car => car.room() > 0 and car.offer.driver == child.family)
-      :any_car => {
-        party = children[done..].count(next => next.family == child.family)
-        best_car(cars, child, party, ranks)
-      }
+      :any_car => best_car(cars, child, children[done..].count(next => next.family == child.family))
     }
 
     if found is some(index) { cars[index].riders.push(child) } else { left.push(child) }
@@ -167,26 +161,8 @@ fn board(edit cars: [Car], children: [Child], choice: Choice, ranks: [Int]) -> L
 }
 
 // Keeps a family together if it can. `party` counts its children who still need a seat.
-fn best_car(cars: [Car], child: Child, party: Size, ranks: [Int]) -> Size? {
-  first_by_rank(cars, ranks, car => car.riders.any(rider => rider.family == child.family))
-    else first_by_rank(cars, ranks, car => car.room() >= party)
-    else first_by_rank(cars, ranks, _ => true)
-}
-
-// Of the cars that have room and suit, finds the one whose driver has the lowest rank.
-fn first_by_rank(cars: [Car], ranks: [Int], suits: fn(Car) -> Bool) -> Size? {
-  claim if result is some(index) { index < cars.size and cars[index].room() > 0 }
-  claim result is not none or every car in cars { car.room() <= 0 or not suits(car) }
-
-  var first: Size? = none
-  for index, car in cars {
-    if car.room() <= 0 or not suits(car) { continue }
-    if first is some(other) and ranks[cars[other].offer.driver] < ranks[car.offer.driver] {
-      continue
-    }
-
-    first = index
-  }
-
-  first
+fn best_car(cars: [Car], child: Child, party: Size) -> Size? {
+  cars.find_where(car => car.room() > 0 and car.riders.any(rider => rider.family == child.family))
+    else cars.find_where(car => car.room() > 0 and car.room() >= party)
+    else cars.find_where(car => car.room() > 0)
 }

@@ -1,11 +1,9 @@
 // Each offer is a family's letter and its seats. Each child is a letter of `children`, which names
-// their family. `ranked` has the families from the lowest rank up. The result has each car's
-// riders, and then who is left.
-fn seated(offers: [(Str, Int)], children: Str, ranked: Str = "abcd") -> Text {
+// their family. The result has each car's riders, and then who is left.
+fn seated(offers: [(Str, Int)], children: Str) -> Text {
   seating = arrange(
     offers.map(((family, seats)) => Offer { driver: Int(family[0]), seats }),
     children.bytes.map(letter => Child { name: "{Char(letter)}", family: Int(letter) }),
-    List<Int>.filled_by(256, letter => ranked.bytes.find_or_end(u8(letter))),
   )
 
   groups = seating.cars.map(car => car.riders) + [seating.stranded]
@@ -34,13 +32,7 @@ test "if seats run short, the last children are left" {
   expect seated([], "ab") == "ab"
 }
 
-test "the ranks say which car is filled first, and who gets into it" {
-  expect seated([("a", 2), ("b", 2)], "abc", ranked: "bac") == "a|bc|"
-  expect seated([("a", 2), ("b", 2)], "abcd", ranked: "abdc") == "ad|bc|"
-}
-
-test "the ranks never split up a family, or decide who is left" {
-  ranked = each("abcd", "badc", "dcba", "cdab")
-  expect seated([("a", 2), ("b", 1)], "cdd", ranked) == "dd|c|"
-  expect seated([("a", 2)], "cda", ranked) == "ac|d"
+test "the first car is filled first, from the family that's first in the file" {
+  expect seated([("b", 2), ("a", 2)], "abc") == "bc|a|"
+  expect seated([("a", 2), ("b", 2)], "abdc") == "ac|bd|"
 }
