@@ -301,3 +301,25 @@ test "a family whose children fill its car takes its turn with the others" with 
 
   expect carpool("plan pool --week 2027-01-11", text) == CommandResult { stdout }
 }
+
+const any_command: List<Text> = [
+  "standings pool",
+  "explain pool Chen",
+  "plan pool --week 2027-01-11",
+  "plan pool --week 2027-06-07 --as-trips",
+]
+
+test "a child who is away isn't charged, since the file is refused" with scenarios {
+  text = one_morning + "trip 2027-01-11 am Alvarez: Ana, Ben, Mei\naway Ben: 2027-01-11\n"
+  stderr =
+    "carpool: pool:12: this contradicts line 11: Ben can't ride on 2027-01-11 am while away\n"
+  expect carpool(each(any_command), text) == CommandResult { exit_code: 2, stderr }
+}
+
+test "a driver who is busy isn't counted on, since the file is refused" with scenarios {
+  text = one_morning
+    + "busy Alvarez: 2027-01-08 to 2027-01-12 am\ntrip 2027-01-11 am Alvarez: Ana, Ben, Mei\n"
+  stderr =
+    "carpool: pool:12: this contradicts line 11: Alvarez can't drive on 2027-01-11 am while busy\n"
+  expect carpool(each(any_command), text) == CommandResult { exit_code: 2, stderr }
+}
