@@ -23,13 +23,15 @@ data World {
   text: Text = "",
 }
 
-// What follows a line's colon, and the slots that it covers.
-data Times { text: Text, slots: List<Int> }
+// What follows a line's colon, and the slots that it covers, from the week before to the week
+// after.
+data Times { text: Text, slots: List<Int>, is_weekly: Bool }
 
 const monday = Date { year: 2027, month: 1, day: 11 }
 const day_names: List<Text> = ["mon", "tue", "wed", "thu", "fri", "sat", "sun"]
 const leg_names: List<Text> = ["am", "pm"]
 const all_slots = List<Int>.filled_by(14, slot => slot)
+const three_weeks_of_slots = List<Int>.filled_by(42, index => index - 14)
 
 // Day 0 is the planned week's Monday.
 fn date_of(day: Int) -> Text { "2027-01-{(11 + day).zero_pad(2)}" }
@@ -42,10 +44,18 @@ fn random_period(edit rng: random.Rng, max_days: Int) -> Times {
   ends = [first, last].map(day => if is_weekly { day_names[day] } else { date_of(day) })
   days = if first == last { ends[0] } else { ends.join(" to ") }
 
-  slots = all_slots.filter(slot => first <= slot / 2 <= last)
-  if rng.below(2) == 0 { return Times { text: days, slots } }
+  slots = three_weeks_of_slots.filter(slot => {
+    day = slot.floor_div(2)
+    first <= (if is_weekly { day.floor_mod(7) } else { day }) <= last
+  })
+
+  if rng.below(2) == 0 { return Times { text: days, slots, is_weekly } }
   leg = rng.below(2)
-  Times { text: "{days} {leg_names[leg]}", slots: slots.filter(slot => slot % 2 == leg) }
+  Times {
+    text: "{days} {leg_names[leg]}",
+    slots: slots.filter(slot => slot.floor_mod(2) == leg),
+    is_weekly,
+  }
 }
 
 // Writes a line that lists `count` periods, unless that's none, and returns the slots they cover.
@@ -142,7 +152,7 @@ fn random_world(seed: u64) -> World {
   for _ in 0..5 { world.add_family(edit rng, closed_slots) }
 
   // The trips are from the week before to the week after. Few or none leave families level.
-  var slots = List<Int>.filled_by(42, index => index - 14)
+  var slots = copy three_weeks_of_slots
   rng.shuffle(edit slots)
   trip_slots = slots.first_items(rng.below(10))
   for slot in trip_slots { world.add_trips(edit rng, slot) }
@@ -282,6 +292,89 @@ test "every line is read and counted, whatever comments and breaks are around it
   }
 
   panic("the last line wasn't read")
+}
+
+// A line that puts some people on a run, or rules them out by its dates. The school counts as one
+// of the people, and is on every trip.
+data DrawnLine { text: Text, is_trip: Bool, people: List<Text>, slots: List<Int> }
+
+const drawn_children: List<Text> = ["Ana", "Luis", "Ben", "Mei"]
+const drawn_drivers: List<Text> = ["Alvarez", "Brown"]
+
+fn random_absence(edit rng: random.Rng) -> DrawnLine {
+  var children = copy drawn_children
+  rng.shuffle(edit children)
+  away = copy children[..1 + rng.below(3)]
+  driver = drawn_drivers[rng.below(2)]
+  (head, people): (Text, List<Text>) = match rng.below(3) {
+    0 => ("away {away.join(", ")}", away)
+    1 => ("busy {driver}", [driver])
+    else => ("closed", ["the school"])
+  }
+
+  periods = List<Times>.filled_by(1 + rng.below(2), _ => random_period(edit rng, max_days: 4))
+  DrawnLine {
+    text: "{head}: {periods.map(period => period.text).join(", ")}",
+    is_trip: false,
+    people,
+    slots: periods.filter(period => not period.is_weekly).flat_map(period => period.slots),
+  }
+}
+
+// Draws up to two cars on one run.
+fn random_cars(edit rng: random.Rng, slot: Int) -> List<DrawnLine> {
+  when = "{date_of(slot / 2)} {leg_names[slot % 2]}"
+  seated = drawn_children.group_by(_ => rng.below(3))
+  var lines = List<DrawnLine>()
+  for car, driver in drawn_drivers {
+    riders = seated.get(car) else continue
+    lines.push(DrawnLine {
+      text: "trip {when} {driver}: {riders.join(", ")}",
+      is_trip: true,
+      people: riders + [driver, "the school"],
+      slots: [slot],
+    })
+  }
+
+  lines
+}
+
+// Lists the people whom one line puts on a run that the other rules them out of.
+fn DrawnLine.disputes(self, other: DrawnLine) -> List<Text> {
+  if @is_trip == other.is_trip or not @slots.any(slot => other.slots.has(slot)) { return [] }
+  @people.filter(person => other.people.has(person))
+}
+
+// A mistake at the end of the file mustn't be reported ahead of an earlier one.
+test "a file is refused at the first line that disagrees with one above about a trip" (seed: u64) {
+  var rng = random.new(seed), slots = copy all_slots, lines = List<DrawnLine>()
+  rng.shuffle(edit slots)
+  trip_slots = slots.first_items(1 + rng.below(6))
+  for slot in trip_slots { lines.append(random_cars(edit rng, slot)) }
+  absence_count = 1 + rng.below(6)
+  for _ in 0..absence_count { lines.push(random_absence(edit rng)) }
+  rng.shuffle(edit lines)
+
+  top = "family Alvarez: Ana, Luis\nfamily Brown: Ben, Mei\nseats Alvarez: 4\nseats Brown: 4\n"
+  text = top + lines.map(line => "{line.text}\n").join("")
+  for later, line in lines {
+    earlier = lines[..later].find_where(other => not line.disputes(other).is_empty()) else continue
+    mistake = mistake_in(text) else panic("the contradiction was accepted")
+    expect mistake_in(text + "a mistake") == mistake
+    expect mistake.number == later + 5 and mistake.message.contains("line {earlier + 5}:")
+    expect (drawn_children + drawn_drivers).all(name => {
+      mistake.message.contains(name) == line.disputes(lines[earlier]).has(name)
+    })
+
+    return
+  }
+
+  expect mistake_in(text) is none
+}
+
+fn mistake_in(text: Str) -> pool_file.BadLine? {
+  _ = pool_file.parse(text) catch e { return e }
+  none
 }
 
 // Lists the cells of each line that starts with `start`.
