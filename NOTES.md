@@ -10,9 +10,6 @@
   80 trips behind. The alternative is to send it along with a van. Nor is there any limit on the debt
   of a family that offers too few runs: a year of example.txt leaves Evans 23 trips behind.
 - **May there be a third car?** Yes. No child is left without a ride while a free car stays home.
-- **Should a `trip` line be questioned when the file contradicts it?** It isn't. A child who is `away`
-  is still charged. If next week's trips are added early and their driver is then `busy`, the plan
-  still says that every child has a ride. The alternative is to warn, or to refuse the line.
 - **May a family have two `trip` lines on one run?** Yes, and it earns two trips, as for a second
   round. So a forgotten rider has to go on the first line. The alternative is to refuse the second.
 - **Should a recorded car's empty seats be used?** They aren't, so a child can be named as having no
@@ -44,8 +41,10 @@
 - If seats run short, the drivers' children get them first, even those who don't fit in their own
   car, and then those of the families furthest ahead. Ties go by the order of the file. So one child
   of a family may have a seat while another is named as having none.
-- Every `trip` line counts, whatever its date. It isn't checked against seats or availability, which
-  may have changed since, but a child can't be in two trips on one run.
+- Every `trip` line counts, whatever its date. It isn't checked against `seats`, `drives` or `needs`,
+  which may have changed since, but a child can't be in two trips on one run.
+- If a line contradicts several above it, the message gives the first of them, and names every child
+  that those two lines disagree about.
 - A trip that's already recorded in the planned week stands. Its children and its driver are left
   out of that run's plan, and nobody is added to its car. Any other drivers for that run are chosen
   by standings that count its recorded cars alone, and then all of its cars are divided together.

@@ -48,12 +48,17 @@ command, and with 3 if the output couldn't be written or Python's answer was wro
 A time is a weekday, a date or a range of either. Add `am` for just the way to school, or `pm` for
 just the way home.
 
+Every command refuses a file in which a date or a range of dates rules out a trip: an `away` line for
+one of its riders, a `busy` line for its driver, or a `closed` line. The message gives both lines, so
+that you can correct the one that's wrong. Weekdays, as in `away Ben: mon`, may have begun later, so
+they never contradict a trip. Its riders are still charged, and its driver is still counted on.
+
 ## What's proved
 These hold for the carpool as it was read from the file, whenever the program reaches an answer. The
 proofs stop at the balances and the plan, before they're printed.
 
-They take each `trip` line at its word. A child who is listed there is charged and counts as having a
-ride, even if an `away` line says that they weren't there, or a `busy` line that the driver can't go.
+They take each `trip` line at its word: a child who is listed there is charged and counts as having a
+ride. That a contradicted trip is refused is only tested.
 
 **Standings**
 - The families' credits and debts add up to exactly zero. Each is the trips that the family drove,

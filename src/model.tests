@@ -15,11 +15,13 @@ data ModelFamily { seats: Int, free_slots: List<Int>, sixtieths: Int = 0 }
 data ModelChild { name: Text, family: Int, slots: List<Int> }
 data ModelTrip { slot: Int, driver: Int, users: List<Int> }
 
-// `text` says the same as the other fields, as the organizer would write it.
+// `text` says the same as the other fields, as the organizer would write it. `dated` has the head
+// of each line, such as "busy F2", with each slot that the line's dates cover.
 data World {
   families: List<ModelFamily> = [],
   children: List<ModelChild> = [],
   trips: List<ModelTrip> = [],
+  dated: Set<(Text, Int)> = Set(),
   text: Text = "",
 }
 
@@ -70,6 +72,10 @@ fn World.add_line(
   for _ in 0..count { periods.push(random_period(edit rng, max_days)) }
   if count > 0 {
     @text.add("{head}: {periods.map(period => period.text).join(", ")}\n")
+  }
+
+  for period in periods.filter(period => not period.is_weekly) {
+    for slot in period.slots { @dated.add((head, slot)) }
   }
 
   periods.flat_map(period => period.slots)
@@ -124,21 +130,24 @@ fn World.drive(edit self, slot: Int, driver: Int, riders: [Text]) {
   }
 }
 
-// Records up to two trips on one run, whatever the seats and schedules say. A slot below 0 or
-// above 13 is in another week.
+// Records up to two trips on one run, whatever the seats and weekdays say, but none that a date
+// contradicts. A slot below 0 or above 13 is in another week.
 fn World.add_trips(edit self, edit rng: random.Rng, slot: Int) {
+  drivers = [0, 1, 2, 3, 4].filter(id => not @dated.has(("busy F{id}", slot)))
+  if drivers.is_empty() or @dated.has(("closed", slot)) { return }
+
   when = "{date_of(slot.floor_div(2))} {leg_names[slot.floor_mod(2)]}"
   var cars = [List<Text>(), List<Text>()]
   for edit child in @children {
     car = rng.below(5)
-    if car >= cars.size { continue }
+    if car >= cars.size or @dated.has(("away {child.name}", slot)) { continue }
     cars[car].push(child.name)
     child.slots.retain(other => other != slot)
   }
 
   for riders in cars {
     if riders.is_empty() { continue }
-    driver = rng.below(5)
+    driver = drivers[rng.below(drivers.size)]
     @text.add("trip {when} F{driver}: {riders.join(", ")}\n")
     @families[driver].free_slots.retain(other => other != slot)
     @drive(slot, driver, riders)

@@ -1,6 +1,7 @@
 // Reads the organizer's file, in which each line has the form "KEYWORD SUBJECT: ITEM, ITEM".
 import time { Date }
 import unicode
+import ./absences { Absence, Absent, first_contradiction }
 import ./calendar { Leg, Period, Run }
 import ./pool { Child, Family, FamilyId, Passenger, Pool, Trip }
 
@@ -26,6 +27,8 @@ type Reader {
   family_ids: Map<Text, FamilyId> = Map(),
   passenger_ids: Map<Text, Size> = Map(),
   seats_taken: Set<(Run, Size)> = Set(),
+  trip_lines: List<Int> = [],
+  absences: List<Absence> = [],
 }
   claim @pool.lists_each_child_once()
   claim every passenger in @pool.passengers {
@@ -40,10 +43,24 @@ pub fn parse(text: Str) -> Pool {
   for index, line in plain.lines() {
     content = unicode.trim(line.cut('#').0)
     if content.is_empty() { continue }
-    reader.read_line(content) catch e { fail BadLine { number: index + 1, message: e.message } }
+    reader.read_line(content, number: index + 1) catch e {
+      reader.check_trips()  // A contradiction above this line is the first mistake.
+      fail BadLine { number: index + 1, message: e.message }
+    }
   }
 
+  reader.check_trips()
   reader.pool
+}
+
+// Only the organizer knows which of two lines is right, so neither one wins.
+fn Reader.check_trips(self) {
+  if first_contradiction(@pool, @trip_lines, @absences) is some(found) {
+    fail BadLine {
+      number: found.later_line,
+      message: "this contradicts line {found.earlier_line}: {found.reason}",
+    }
+  }
 }
 
 // An editor may show any of these as a new line. If one were missed, a comment would hide the line
@@ -64,7 +81,7 @@ fn with_plain_line_breaks(text: Str) -> Text {
   plain
 }
 
-fn Reader.read_line(edit self, line: Str) {
+fn Reader.read_line(edit self, line: Str, number: Int) {
   (head, after_colon) = line.cut(':')
   words = head.words().list()
   keyword = Keyword.from_name((words.first() else "").lower_ascii()) else {
@@ -97,14 +114,24 @@ fn Reader.read_line(edit self, line: Str) {
       }
 
       periods.append(parse_periods(items))
+      if keyword == :busy { @add_absences(number, :driver(id), items) }
     }
-    :needs | :away => for name in split_list(subject) {
-      id = @passenger_id(name)
-      edit needs = @pool.passengers[id].needs
-      edit periods = if keyword == :needs { needs.usual } else { needs.exceptions }
-      periods.append(parse_periods(items))
+    :needs | :away => {
+      var children = List<Child>()
+      for name in split_list(subject) {
+        id = @passenger_id(name)
+        children.push(@pool.passengers[id].child)
+        edit needs = @pool.passengers[id].needs
+        edit periods = if keyword == :needs { needs.usual } else { needs.exceptions }
+        periods.append(parse_periods(items))
+      }
+
+      if keyword == :away { @add_absences(number, :riders(children), items) }
     }
-    :closed => @pool.closures.append(parse_periods(items))
+    :closed => {
+      @pool.closures.append(parse_periods(items))
+      @add_absences(number, :everyone, items)
+    }
     :trip => {
       [_, date, leg, _, ..] = words else fail malformed
       run = Run {
@@ -114,6 +141,7 @@ fn Reader.read_line(edit self, line: Str) {
       }
 
       @add_trip(run, words[3..].join(" "), items)
+      @trip_lines.push(number)
     }
   }
 }
@@ -174,6 +202,10 @@ fn Reader.set_seats(edit self, name: Str, count: Str) {
   not_a_count = Mistake { message: "\"{count}\" isn't a number of seats" }
   seats = Size.of(count.to_int() else fail not_a_count) else fail not_a_count
   family.seats = seats
+}
+
+fn Reader.add_absences(edit self, line_number: Int, who: Absent, times: [Text]) {
+  for period in parse_periods(times) { @absences.push(Absence { line_number, who, period }) }
 }
 
 fn Reader.add_trip(edit self, run: Run, driver_name: Str, rider_names: [Text]) {

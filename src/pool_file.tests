@@ -81,6 +81,35 @@ test complaint {
   "trip 2027-01-04 am Brown: Zoë"      => "accepted"
 }
 
+test "a date that rules out a trip is refused, whichever line comes first" {
+  expect complaint("away Zoë, Mary Jo, Ben: tue, 2027-01-04")
+    == "this contradicts line 12: Ben, Mary Jo can't ride on 2027-01-04 am while away"
+  expect complaint("busy Van Dyke: 2026-12-01 to 2027-01-04 am")
+    == "this contradicts line 12: Van Dyke can't drive on 2027-01-04 am while busy"
+  expect complaint("closed: 2027-01-04 to 9999-12-31")
+    == "this contradicts line 12: there can't be a trip on 2027-01-04 am while school is closed"
+
+  expect complaint("trip 2027-01-12 am Van Dyke: Zoë, Ben")
+    == "this contradicts line 10: Ben can't ride on 2027-01-12 am while away"
+  expect complaint("trip 2027-01-12 pm Van Dyke: Ben")
+    == "this contradicts line 7: Van Dyke can't drive on 2027-01-12 pm while busy"
+  expect complaint("trip 2027-01-13 pm Brown: Ben")
+    == "this contradicts line 11: there can't be a trip on 2027-01-13 pm while school is closed"
+}
+
+test "weekdays, other runs and other people contradict no trip" {
+  line = each(
+    "away Ben: mon",
+    "busy Van Dyke: mon to fri",
+    "closed: mon am",
+    "away Ben: 2027-01-04 pm, 2027-01-03, 2027-01-05",
+    "away Zoë: 2027-01-04",
+    "trip 2027-01-12 pm Brown: Zoë",
+  )
+
+  expect complaint(line) == "accepted"
+}
+
 test "a damaged file is read or refused, and never crashes" (position: u16, new_byte: u8?) {
   var bytes = copy sample.bytes
   index = Int(position) % bytes.size

@@ -83,8 +83,10 @@ def a_large_pool_with_a_long_history_stays_exact():
         ]
 
     for day in range(20_000):
-        riders = ", ".join(rng.sample(children, rng.randint(1, 12)))
-        lines.append(f"trip {date(1970, 1, 1) + timedelta(day)} am {rng.choice(families)}: {riders}")
+        when = date(1970, 1, 1) + timedelta(day)
+        absent, *riders = rng.sample(children, rng.randint(2, 13))
+        lines.append(f"trip {when} am {rng.choice(families)}: {', '.join(riders)}")
+        lines.append(f"away {absent}: {when}")
 
     checked_standings(lines)
     assert "Every child has a ride." in carpool("plan", lines, "--week", "2027-01-11")
