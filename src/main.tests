@@ -323,3 +323,9 @@ test "a driver who is busy isn't counted on, since the file is refused" with sce
     "carpool: pool:12: this contradicts line 11: Alvarez can't drive on 2027-01-11 am while busy\n"
   expect carpool(each(any_command), text) == CommandResult { exit_code: 2, stderr }
 }
+
+test "a forgotten rider on a line of their own doesn't earn a second trip" with scenarios {
+  text = one_morning + "trip 2027-01-11 am Alvarez: Ana, Ben\ntrip 2027-01-11 am Alvarez: Mei\n"
+  stderr = "carpool: pool:12: Alvarez already has a trip on 2027-01-11 am, so list all riders on one line\n"
+  expect carpool(each(any_command), text) == CommandResult { exit_code: 2, stderr }
+}
