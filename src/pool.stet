@@ -28,6 +28,10 @@ pub spec fn Pool.lists_each_child_once(self) -> Bool {
   @passengers.all_distinct(passenger => passenger.child)
 }
 
+pub spec fn Pool.has_one_trip_per_driver_and_run(self) -> Bool {
+  @trips.all_distinct(trip => (trip.run, trip.driver))
+}
+
 pub fn Pool.find_family(self, name: Str) -> FamilyId? {
   key = unicode.name_key(name)
   @families.find_where(family => unicode.name_key(family.name) == key)

@@ -31,12 +31,16 @@ type Reader {
   absences: List<Absence> = [],
 }
   claim @pool.lists_each_child_once()
+  claim @pool.has_one_trip_per_driver_and_run()
   claim every passenger in @pool.passengers {
     @passenger_ids.has(unicode.name_key(passenger.child.name))
   }
 
 pub fn parse(text: Str) -> Pool {
   claim if succeeds { result.lists_each_child_once() }
+
+  // Nobody is credited twice for one run.
+  claim if succeeds { result.has_one_trip_per_driver_and_run() }
 
   var reader = Reader {}
   plain = with_plain_line_breaks(text)
