@@ -10,8 +10,6 @@
   80 trips behind. The alternative is to send it along with a van. Nor is there any limit on the debt
   of a family that offers too few runs: a year of example.txt leaves Evans 23 trips behind.
 - **May there be a third car?** Yes. No child is left without a ride while a free car stays home.
-- **May a family have two `trip` lines on one run?** Yes, and it earns two trips, as for a second
-  round. So a forgotten rider has to go on the first line. The alternative is to refuse the second.
 - **Should a recorded car's empty seats be used?** They aren't, so a child can be named as having no
   ride while that car has room. The alternative is to propose adding them to it.
 - **Who goes without when seats run short?** The families furthest behind. One with no car is always

@@ -43,7 +43,7 @@ command, and with 3 if the output couldn't be written or Python's answer was wro
 | `needs Ana, Luis: mon to thu, 2027-01-15 am` | When these children need a ride. |
 | `away Ana: 2027-01-12` | When they don't after all. |
 | `closed: 2027-02-15 to 2027-02-19` | When nobody needs one. |
-| `trip 2027-01-04 am Alvarez: Ana, Luis` | A trip that was driven: its driver, and every child in the car. |
+| `trip 2027-01-04 am Alvarez: Ana, Luis` | A trip that was driven: its driver, and every child in the car. A driver has one such line for each run, so a forgotten rider goes on it too. |
 
 A time is a weekday, a date or a range of either. Add `am` for just the way to school, or `pm` for
 just the way home.
@@ -91,7 +91,8 @@ Nothing is proved about Python. Its shares are checked on every call, and a miss
 misplaced one stops the program. The rules about charges are proved from that check.
 
 ## What's only tested
-- Reading the file, apart from a proof that no child is listed twice.
+- Reading the file, apart from proofs that no child is listed twice, and that no driver has two trips
+  on one run.
 - Which runs a weekday, a date or a range covers, and which runs make up a week.
 - That Python's answers are right, and that a right one is accepted.
 - That the command gives the planner the week that you asked for.

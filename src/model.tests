@@ -133,11 +133,12 @@ fn World.drive(edit self, slot: Int, driver: Int, riders: [Text]) {
 // Records up to two trips on one run, whatever the seats and weekdays say, but none that a date
 // contradicts. A slot below 0 or above 13 is in another week.
 fn World.add_trips(edit self, edit rng: random.Rng, slot: Int) {
-  drivers = [0, 1, 2, 3, 4].filter(id => not @dated.has(("busy F{id}", slot)))
-  if drivers.is_empty() or @dated.has(("closed", slot)) { return }
+  if @dated.has(("closed", slot)) { return }
+  var drivers = [0, 1, 2, 3, 4].filter(id => not @dated.has(("busy F{id}", slot)))
+  rng.shuffle(edit drivers)
 
   when = "{date_of(slot.floor_div(2))} {leg_names[slot.floor_mod(2)]}"
-  var cars = [List<Text>(), List<Text>()]
+  var cars = List.filled(min(2, drivers.size), List<Text>())
   for edit child in @children {
     car = rng.below(5)
     if car >= cars.size or @dated.has(("away {child.name}", slot)) { continue }
@@ -145,9 +146,9 @@ fn World.add_trips(edit self, edit rng: random.Rng, slot: Int) {
     child.slots.retain(other => other != slot)
   }
 
-  for riders in cars {
+  for car, riders in cars {
     if riders.is_empty() { continue }
-    driver = drivers[rng.below(drivers.size)]
+    driver = drivers[car]
     @text.add("trip {when} F{driver}: {riders.join(", ")}\n")
     @families[driver].free_slots.retain(other => other != slot)
     @drive(slot, driver, riders)

@@ -27,11 +27,13 @@ type Reader {
   family_ids: Map<Text, FamilyId> = Map(),
   passenger_ids: Map<Text, Size> = Map(),
   seats_taken: Set<(Run, Size)> = Set(),
+  cars_taken: Set<(Run, FamilyId)> = Set(),
   trip_lines: List<Int> = [],
   absences: List<Absence> = [],
 }
   claim @pool.lists_each_child_once()
   claim @pool.has_one_trip_per_driver_and_run()
+  claim every trip in @pool.trips { @cars_taken.has((trip.run, trip.driver)) }
   claim every passenger in @pool.passengers {
     @passenger_ids.has(unicode.name_key(passenger.child.name))
   }
@@ -214,12 +216,17 @@ fn Reader.add_absences(edit self, line_number: Int, who: Absent, times: [Text]) 
 
 fn Reader.add_trip(edit self, run: Run, driver_name: Str, rider_names: [Text]) {
   driver = @family_id(driver_name)
+  if not @cars_taken.add((run, driver)) {
+    name = @pool.families[driver].name
+    fail Mistake { message: "{name} already has a trip on {run}, so list all riders on one line" }
+  }
+
   var riders = List<Child>()
   for name in rider_names {
     id = @passenger_id(name)
     child = @pool.passengers[id].child
 
-    // This catches a line that was entered twice, which would charge its families twice.
+    // This catches a car that was entered under two drivers, whose families would pay for both.
     if not @seats_taken.add((run, id)) {
       fail Mistake { message: "{child.name} already has a seat on {run}" }
     }

@@ -79,6 +79,9 @@ test complaint {
   "trip 2027-01-05 am Brown: Ben, Ben" => "Ben already has a seat on 2027-01-05 am"
   "trip 2027-01-04 am Brown: Ben"      => "Ben already has a seat on 2027-01-04 am"
   "trip 2027-01-04 am Brown: Zoë"      => "accepted"
+  "trip 2027-01-04 am van dyke: Zoë"   => "Van Dyke already has a trip on 2027-01-04 am, so list all riders on one line"
+  "trip 2027-01-04 am Van Dyke: Ben, Mary Jo, Zoë" => "Van Dyke already has a trip on 2027-01-04 am, so list all riders on one line"
+  "trip 2027-01-04 pm Van Dyke: Zoë"   => "accepted"
 }
 
 test "a date that rules out a trip is refused, whichever line comes first" {
