@@ -329,3 +329,9 @@ test "a forgotten rider on a line of their own doesn't earn a second trip" with 
   stderr = "carpool: pool:12: Alvarez already has a trip on 2027-01-11 am, so list all riders on one line\n"
   expect carpool(each(any_command), text) == CommandResult { exit_code: 2, stderr }
 }
+
+test "a name with a colon is refused at its family line" with scenarios {
+  stderr = "carpool: pool:1: a name can't hold a colon\n"
+  expect carpool("standings pool", "family Alvarez: Ana, Jo:Jo\n")
+    == CommandResult { exit_code: 2, stderr }
+}
