@@ -113,6 +113,52 @@ test "weekdays, other runs and other people contradict no trip" {
   expect complaint(line) == "accepted"
 }
 
+// What the file's syntax uses, and what looks or folds like it.
+const name_pieces: List<Text> = [
+  "",
+  "Jo",
+  "ß",
+  "e\u{301}",
+  ":",
+  ",",
+  "#",
+  " ",
+  "\t",
+  "\u{a0}",
+  "\u{200b}",
+  "\u{feff}",
+  "\u{ff1a}",
+  "\"",
+  " to ",
+  "am",
+  "trip",
+]
+
+test "a name that's accepted can be given in every kind of line" {
+  odd = each(name_pieces) + each(name_pieces) + each("", "Jo")
+  top = each("family {odd}: Ana\n", "family Alvarez: {odd}\n")
+  declared = parse(top) catch _ { return }
+  family = declared.families[0].name
+  child = declared.passengers[0].child
+
+  pool = parse(
+    top + """
+      seats {family}: 4
+      drives {family}: mon to tue
+      busy {family}: tue
+      needs {child.name}: mon to tue
+      away {child.name}: tue
+      trip 2027-01-04 am {family}: {child.name}
+      """
+  )
+
+  expect pool.trips == [Trip { run: january(4, :am), driver: 0, riders: [child] }]
+  expect pool.children_to_drive(january(11, :am)) == [child]
+    and pool.is_free_to_drive(0, january(11, :am))
+  expect pool.children_to_drive(january(12, :am)).is_empty()
+    and not pool.is_free_to_drive(0, january(12, :am))
+}
+
 test "a damaged file is read or refused, and never crashes" (position: u16, new_byte: u8?) {
   var bytes = copy sample.bytes
   index = Int(position) % bytes.size
