@@ -49,7 +49,8 @@
 - `standings` counts cars in its heading and under Drove, and one share for each run under "Shares
   used". `explain` has a row for each run, with drivers and riders in the order of the trip lines.
 - A week runs from Monday to Sunday, and "next week" goes by the computer's time zone.
-- Names ignore case, and no two families or two children may share one.
+- Names ignore case, and no two families or two children may share one. A name can't hold a comma,
+  a colon or a control character.
 - A family has one car. With no `seats` line, or with 0 seats, it's never asked to drive.
 - Any kind of line break ends a line and its comment, including a lone CR and Unicode's separators.
 - The first mistake in the file stops the command, and is reported with its line.

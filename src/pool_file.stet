@@ -179,6 +179,9 @@ fn new_name_key(name: Str, taken: Map<Text, Size>) -> Text {
     fail Mistake { message: "a name can't hold a comma or a control character" }
   }
 
+  // A needs or away line would end its list of names there.
+  if name.has(':') { fail Mistake { message: "a name can't hold a colon" } }
+
   key = unicode.name_key(name)
   if taken.has(key) {
     fail Mistake { message: "the name \"{name}\" is already in use" }
