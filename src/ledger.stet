@@ -67,6 +67,7 @@ pub proof fn balances_follow_from_trips(ledger: Ledger, trips: [Trip]) {
   require ledger.holds(trips)
   claim are_standings_after(ledger.balances, trips, ledger.whole.value())
 
+  // The ledger has the same runs as the trips, perhaps in another order, and each adds as much.
   spec whole = ledger.whole.value()
   spec runs = ledger.entries.keys()
   prove every run: Run { runs.has(run) == (ledger.trips_on(run).size > 0) }
@@ -84,15 +85,6 @@ pub proof fn balances_follow_from_trips(ledger: Ledger, trips: [Trip]) {
     ledger.entries.values().sum(entry => change_for(family, entry, whole))
       == runs_in(trips).sum(run => gain_from(family, cars_on(run, trips), whole))
   } by {
-    prove every run, entry in ledger.entries { entry.trips == cars_on(run, trips) }
-    prove every run, entry in ledger.entries {
-      users_of(entry.trips) == users_of(cars_on(run, trips))
-    }
-
-    prove every run, entry in ledger.entries {
-      change_for(family, entry, whole) == gain_from(family, cars_on(run, trips), whole)
-    }
-
     prove every i in 0..runs.size {
       change_for(family, ledger.entries.values()[i], whole)
         == gain_from(family, cars_on(runs[i], trips), whole)
@@ -133,6 +125,8 @@ pub fn Ledger.record(edit self, trips: [Trip]) {
   runs = trips.group_by(trip => trip.run).into_list()
   divisions = Shares.divide(runs.map(((run, added)) => usage_of(@trips_on(run), added)))
   if divisions.size != runs.size { fail WrongShares {} }
+
+  // Each run comes once, with all of its new cars.
   spec groups = runs
   prove every (run, added) in groups { added == cars_on(run, trips) }
   prove groups.all_distinct(group => group.0)
@@ -239,6 +233,7 @@ fn is_fair(charges: [Charge], usage: Usage, whole: Integer) -> Bool {
   if charged.size != charges.size or charged != Set.of(usage.families) { return false }
   if not charges.all(charge => charge.parts == charges[0].parts) { return false }
 
+  // There's one charge for each user, so equal charges that add up are the cost over their number.
   prove charges.all_distinct(charge => charge.family)
   prove every family: FamilyId {
     users.has(family) == charges.any(charge => charge.family == family)

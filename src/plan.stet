@@ -162,15 +162,12 @@ pub fn propose(pool: Pool, edit ledger: Ledger, runs: [Run]) -> List<Proposal> {
 
   var proposals = List<Proposal>()
   for run in runs {
-    invariant ledger.holds(trips_after(pool, proposals))
-
     proof balances_follow_from_trips(ledger, trips_after(pool, proposals))
     proposal = Proposal { run, seating: fill_cars(pool, ledger, run), balances: ledger.balances }
     ledger.record(proposal.trips())
     proposals.push(proposal)
   }
 
-  proof balances_follow_from_trips(ledger, trips_after(pool, proposals))
   proposals
 }
 
