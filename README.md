@@ -51,7 +51,7 @@ just the way home.
 Every command refuses a file in which a date or a range of dates rules out a trip: an `away` line for
 one of its riders, a `busy` line for its driver, or a `closed` line. The message gives both lines, so
 that you can correct the one that's wrong. Weekdays, as in `away Ben: mon`, may have begun later, so
-they never contradict a trip. Its riders are still charged, and its driver is still counted on.
+they never contradict a trip. A trip on such a day is charged and counted on like any other.
 
 ## What's proved
 These hold for the carpool as it was read from the file, whenever the program reaches an answer. The
