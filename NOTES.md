@@ -1,25 +1,30 @@
 # Notes
 
 ## Open questions
-None.
+- Of two level families, one whose child is riding drives first. Does a child in another family's
+  booked car count as riding? For now it does, since the ticket makes no exception to that rule.
 
 ## Rules that must always hold
 1. Our credits and debts add up to exactly zero.
 2. The families with a child on a run pay equally for all of its cars, and no other family pays.
 3. No car is given more children than it has seats.
-4. Nobody is asked to drive when they can't, or to drive two cars at once.
+4. Nobody drives when they're busy, or drives two cars at once. Only a booking can have a family
+   drive outside its `drives` times.
 5. Every child who needs a ride gets one seat or is named, and is named only if every free car is
    full. No other child gets a seat.
-6. The families furthest behind drive first, and no car goes that could stay home.
-7. If we all start even, have equal seats, and ride and are free on every run, our planned drives
-   differ by one at most, however many children each of us has.
+6. Of the cars that aren't booked, those of the families furthest behind go first, and none goes
+   that could stay home.
+7. If we all start even, have equal seats, ride and are free on every run, and book nothing, our
+   planned drives differ by one at most, however many children each of us has.
 8. Adding a plan's trip lines gives exactly the standings that it foretold.
+9. Adding a plan's booked lines, even twice, changes none of its cars, riders or final standings.
+10. A booking that stands keeps its driver and remaining children, whatever happens on other runs.
 
 ## Other rules
 - `busy`, `away` and `closed` always win over `drives` and `needs`, whatever their order.
 - A family pays one share of a run, however many of its children ride.
 - A family may be asked to drive when its own children aren't riding, and then earns the whole trip.
-- A third car may go, or more, but never a needless one, even a small car that's far behind. So two
+- A third car may be added, or more, but never a needless one, even a small one far behind. So two
   small cars may go while a van that's ahead rests, and a lone small car among vans may never drive.
 - There's no limit on a debt, so a family that offers too few runs keeps falling behind.
 - Each planned run counts toward the standings that the next run is chosen by.
@@ -28,10 +33,11 @@ None.
   together where that's easy, but are split up before a seat is left empty.
 - Where several cars would do for a child, it's the one that's listed first in the plan. Larger
   families are seated first, and of those that are as large, the first in the file.
-- If seats run short, the drivers' children get them first, even those who don't fit in their own
-  car, and then those of the families furthest ahead. Ties go by the order of the file. So one child
-  of a family may have a seat while another is named as having none. Those furthest behind go
-  without, even if that's the same child every week.
+- If seats run short, booked children keep theirs, even if their driver's own child is left. The
+  drivers' children get the rest first, even those who don't fit in their own car, and then those of
+  the families furthest ahead. Booked drivers count as drivers. Ties go by the order of the file. So
+  one child of a family may have a seat while another is named as having none. Those furthest behind
+  go without, even if that's the same child every week.
 - Every `trip` line counts, whatever its date. It isn't checked against `seats`, `drives` or `needs`,
   which may have changed since, but a child can't be in two trips on one run.
 - If a line contradicts several above it, the message gives the first of them, and names every child
@@ -40,6 +46,19 @@ None.
   out of that run's plan, and nobody is added to its car, even if it has room and a child has no
   ride. Any other drivers for that run are chosen by standings that count its recorded cars alone,
   and then all of its cars are divided together.
+- A later booking for a run replaces its driver's earlier one, and takes its children out of any
+  other, without notice. They don't go back, even if the later one is replaced, ignored or cancelled.
+- A booking whose driver has a recorded trip on that run is ignored, without notice.
+- A child who doesn't need the ride leaves a booking, and then the last listed leave until the rest
+  fit. It's cancelled if nobody is left or a `busy` line covers the run, even by weekday. Its family
+  is then like any other, so it may still be asked to drive.
+- Any other booking goes, even out of turn or needlessly, and its spare seats count before a car is
+  added. Booked children stay where they are, even if their own family's car is added.
+- A booked car counts toward the standings like any planned car. So it has no say in who else drives
+  on its own run or an earlier one, except by its seats.
+- A run lists its recorded cars, then its booked ones in the order of their lines, and then the added
+  ones. A car's booked riders come first, in the line's order.
+- A booked car never causes a "Passed over" notice, and its driver isn't named in one for that run.
 - `standings` counts cars in its heading and under Drove, and one share for each run under "Shares
   used". `explain` has a row for each run, with drivers and riders in the order of the trip lines.
 - A week runs from Monday to Sunday, and "next week" goes by the computer's time zone.
