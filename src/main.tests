@@ -335,3 +335,46 @@ test "a name with a colon is refused at its family line" with scenarios {
   expect carpool("standings pool", "family Alvarez: Ana, Jo:Jo\n")
     == CommandResult { exit_code: 2, stderr }
 }
+
+const four_families = """
+  family Alvarez: Ana, Luis
+  family Brown: Ben
+  family Chen: Mei
+  family Diallo: Awa
+  seats Alvarez: 4
+  seats Brown: 3
+  seats Chen: 4
+
+  """
+
+test "standings and explain ignore bookings" with scenarios {
+  driven = four_families + "trip 2027-01-04 am Brown: Ana, Ben, Mei\n"
+  text = driven + """
+    booked 2027-01-04 pm Chen: Mei, Ben
+    booked 2027-01-11 am Alvarez: Ana, Awa
+    busy Alvarez: 2027-01-11
+
+    """
+
+  stdout = """
+    Standings after 1 trip
+
+    Family   Standing    Drove  Used  Shares used
+    Alvarez  1/3 behind  0      1/3   1 × 1/3
+    Chen     1/3 behind  0      1/3   1 × 1/3
+    Diallo   even        0      0
+    Brown    2/3 ahead   1      1/3   1 × 1/3
+
+    A standing is the trips that a family drove, less its shares of the runs that it used.
+
+    """
+
+  expect carpool("standings pool", text) == CommandResult { stdout }
+  expect carpool("explain pool Chen", text) == carpool("explain pool Chen", driven)
+}
+
+test "a booking by a family with no car is refused" with scenarios {
+  text = four_families + "booked 2027-01-11 am Diallo: Awa, Ben\n"
+  stderr = "carpool: pool:8: Diallo needs a seats line above this one\n"
+  expect carpool(each(any_command), text) == CommandResult { exit_code: 2, stderr }
+}

@@ -19,6 +19,7 @@ table Keyword | example: Str {
   away        | "away Ana: 2027-01-12"
   closed      | "closed: 2027-02-15 to 2027-02-19"
   trip        | "trip 2027-01-04 am Alvarez: Ana, Ben"
+  booked      | "booked 2027-01-14 am Brown: Ben, Mei"
 }
 
 // The Maps give each name's position in the pool, by its `unicode.name_key`.
@@ -107,12 +108,8 @@ fn Reader.read_line(edit self, line: Str, number: Int) {
       @set_seats(subject, count)
     }
     :drives | :busy => {
-      id = @family_id(subject)
+      id = @car_owner_id(subject)
       edit family = @pool.families[id]
-      if family.seats is none {
-        fail Mistake { message: "{family.name} needs a seats line above this one" }
-      }
-
       edit periods = if keyword == :drives {
         family.driving.usual
       } else {
@@ -138,7 +135,7 @@ fn Reader.read_line(edit self, line: Str, number: Int) {
       @pool.closures.append(parse_periods(items))
       @add_absences(number, :everyone, items)
     }
-    :trip => {
+    :trip | :booked => {
       [_, date, leg, _, ..] = words else fail malformed
       run = Run {
         date: Date.parse(date)
@@ -146,8 +143,13 @@ fn Reader.read_line(edit self, line: Str, number: Int) {
         leg: Leg.from_name(leg.lower_ascii()) else fail malformed,
       }
 
-      @add_trip(run, words[3..].join(" "), items)
-      @trip_lines.push(number)
+      driver_name = words[3..].join(" ")
+      if keyword == :trip {
+        @add_trip(run, driver_name, items)
+        @trip_lines.push(number)
+      } else {
+        @add_booking(run, driver_name, items)
+      }
     }
   }
 }
@@ -166,6 +168,16 @@ fn parse_periods(items: [Text]) -> List<Period> {
 fn Reader.family_id(self, name: Str) -> FamilyId {
   @family_ids.get(unicode.name_key(name))
     else fail Mistake { message: "no family above is named \"{name}\"" }
+}
+
+fn Reader.car_owner_id(self, name: Str) -> FamilyId {
+  id = @family_id(name)
+  family = @pool.families[id]
+  if family.seats is none {
+    fail Mistake { message: "{family.name} needs a seats line above this one" }
+  }
+
+  id
 }
 
 fn Reader.passenger_id(self, name: Str) -> Size {
@@ -238,4 +250,17 @@ fn Reader.add_trip(edit self, run: Run, driver_name: Str, rider_names: [Text]) {
   }
 
   @pool.trips.push(Trip { run, driver, riders })
+}
+
+// A booking is only a promise, so it's never checked against another line. The plan settles that.
+fn Reader.add_booking(edit self, run: Run, driver_name: Str, rider_names: [Text]) {
+  driver = @car_owner_id(driver_name)
+  var riders = List<Child>()
+  for name in rider_names {
+    child = @pool.passengers[@passenger_id(name)].child
+    if riders.has(child) { fail Mistake { message: "{child.name} is listed twice" } }
+    riders.push(child)
+  }
+
+  @pool.bookings.push(Trip { run, driver, riders })
 }

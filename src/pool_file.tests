@@ -54,8 +54,8 @@ fn complaint(line: Str) -> Text {
 }
 
 test complaint {
-  "car Brown: 3"                       => "a line has to start with one of: family, seats, drives, busy, needs, away, closed, trip"
-  ": Ben"                              => "a line has to start with one of: family, seats, drives, busy, needs, away, closed, trip"
+  "car Brown: 3"                       => "a line has to start with one of: family, seats, drives, busy, needs, away, closed, trip, booked"
+  ": Ben"                              => "a line has to start with one of: family, seats, drives, busy, needs, away, closed, trip, booked"
   "trip 2027-01-05 Brown: Ben"         => `expected a line like "trip 2027-01-04 am Alvarez: Ana, Ben"`
   "family Chen"                        => `expected a line like "family Alvarez: Ana, Luis"`
   "family: Mei"                        => `expected a line like "family Alvarez: Ana, Luis"`
@@ -82,6 +82,40 @@ test complaint {
   "trip 2027-01-04 am van dyke: Zoë"   => "Van Dyke already has a trip on 2027-01-04 am, so list all riders on one line"
   "trip 2027-01-04 am Van Dyke: Ben, Mary Jo, Zoë" => "Van Dyke already has a trip on 2027-01-04 am, so list all riders on one line"
   "trip 2027-01-04 pm Van Dyke: Zoë"   => "accepted"
+}
+
+test "a booking is read like a trip, but isn't one" {
+  pool = parse(sample + "\nBooked 2027-01-14 PM van dyke: ben, Zoë")
+  riders: List<Child> = [Child { name: "Ben", family: 1 }, Child { name: "Zoë", family: 0 }]
+  expect pool.bookings == [Trip { run: january(14, :pm), driver: 0, riders }]
+  expect pool.trips == parse(sample).trips
+}
+
+test "a booking is refused for a mistake in its own line" {
+  malformed = `expected a line like "booked 2027-01-14 am Brown: Ben, Mei"`
+  expect complaint("booked 2027-01-14 Van Dyke: Ben") == malformed
+  expect complaint("booked 2027-01-14 am: Ben") == malformed
+  expect complaint("booked 2027-01-14 am Van Dyke:") == malformed
+  expect complaint("booked thu am Van Dyke: Ben") == `"thu" isn't a date like 2027-01-04`
+  expect complaint("booked 2027-01-14 am Chen: Ben") == `no family above is named "Chen"`
+  expect complaint("booked 2027-01-14 am Van Dyke: Mei") == `no child above is named "Mei"`
+  expect complaint("booked 2027-01-14 am Van Dyke: Ben, Zoë, BEN") == "Ben is listed twice"
+  expect complaint("booked 2027-01-14 am Brown: Ben\nseats Brown: 3")
+    == "Brown needs a seats line above this one"
+}
+
+test "a booking contradicts no other line, whichever comes first" {
+  booking = "booked 2027-01-14 am Van Dyke: Ben"
+  other = each(
+    booking,
+    "away Ben: 2027-01-14",
+    "busy Van Dyke: 2027-01-14",
+    "closed: 2027-01-14",
+    "trip 2027-01-14 am Van Dyke: Zoë",
+    "trip 2027-01-14 am Brown: Ben",
+  )
+
+  expect complaint(each("{booking}\n{other}", "{other}\n{booking}")) == "accepted"
 }
 
 test "a date that rules out a trip is refused, whichever line comes first" {
@@ -149,10 +183,12 @@ test "a name that's accepted can be given in every kind of line" {
       needs {child.name}: mon to tue
       away {child.name}: tue
       trip 2027-01-04 am {family}: {child.name}
+      booked 2027-01-04 am {family}: {child.name}
       """
   )
 
   expect pool.trips == [Trip { run: january(4, :am), driver: 0, riders: [child] }]
+  expect pool.bookings == pool.trips
   expect pool.children_to_drive(january(11, :am)) == [child]
     and pool.is_free_to_drive(0, january(11, :am))
   expect pool.children_to_drive(january(12, :am)).is_empty()
