@@ -187,7 +187,7 @@ fn fill_cars(pool: Pool, ledger: Ledger, run: Run) -> Seating {
   queue.sort_by(offer => not children.any(child => child.family == offer.driver))
   going = drivers.choose(queue, ledger.balances, children.size)
   sort_by_right_to_seat(edit children, going, ledger)
-  seating.arrange(going, children)
+  seating.arrange(going.map(offer => Car { offer }), children)
 }
 
 // The drivers' children come first, and then those of the families furthest ahead.

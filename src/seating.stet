@@ -1,14 +1,15 @@
 // Decides who rides in which car.
-import ./drivers { Offer, seats_in }
+import ./drivers { Offer }
 import ./pool { Child }
 
-pub data Car { offer: Offer, riders: List<Child> }
+// `booked` are the riders who were promised their seats. Only a booked car has any.
+pub data Car { offer: Offer, riders: List<Child> = [], booked: List<Child> = [] }
 
 pub data Seating { cars: List<Car>, stranded: List<Child> }
 
-fn Car.room(self) -> Int { @offer.seats - @riders.size }
+pub fn Car.room(self) -> Int { @offer.seats - @riders.size }
 
-spec fn room_in(cars: [Car]) -> Int { cars.sum(car => car.offer.seats - car.riders.size) }
+pub spec fn room_in(cars: [Car]) -> Int { cars.sum(car => car.offer.seats - car.riders.size) }
 
 pub spec fn seats_given(child: Child, cars: [Car]) -> Int {
   cars.sum(car => car.riders.count(rider => rider == child))
@@ -18,53 +19,74 @@ pub spec fn times_in(child: Child, children: [Child]) -> Int {
   children.count(each => each == child)
 }
 
-// Nobody drives another family's child while their own is left behind.
+// Unless it was booked, nobody drives another family's child while their own is left behind.
 pub spec fn takes_own_first(cars: [Car], left: [Child]) -> Bool {
   every child in left {
     every car in cars {
       if car.offer.driver == child.family {
         car.riders.size >= car.offer.seats
-          and every rider in car.riders { rider.family == child.family }
+          and every rider in car.riders { car.booked.has(rider) or rider.family == child.family }
       }
     }
   }
 }
 
-// Only a seat in their own family's car lets a child go ahead of one who is left.
+spec fn has_own_seat(rider: Child, car: Car) -> Bool {
+  car.booked.has(rider) or rider.family == car.offer.driver
+}
+
+// Only a booked seat, or one in their own family's car, lets a child go ahead of one who is left.
 spec fn keeps_order(cars: [Car], left: [Child], children: [Child]) -> Bool {
   every child in left {
     every car in cars {
       every rider in car.riders {
-        rider.family == car.offer.driver or appears_before(children, rider, child)
+        has_own_seat(rider, car) or appears_before(children, rider, child)
       }
     }
   }
 }
 
-// Drivers take their own children first. If seats run short, the rest go in the order given.
-pub fn arrange(offers: [Offer], children: [Child]) -> Seating {
-  claim result.cars.map(car => car.offer) == offers
+// These are the same cars, and anyone who has joined one is listed after those who were in it.
+pub spec fn only_gain_riders(before: [Car], after: [Car]) -> Bool {
+  after.size == before.size and every index, car in after {
+    car.offer == before[index].offer
+      and car.booked == before[index].booked
+      and before[index].riders.is_prefix_of(car.riders)
+  }
+}
+
+// Gives the cars' spare seats to `children`. Drivers take their own first, and if seats run short,
+// the rest go in the order given.
+pub fn arrange(going: [Car], children: [Child]) -> Seating {
+  proved require every car in going {
+    car.riders == car.booked and car.riders.size <= car.offer.seats
+  }
+
+  claim only_gain_riders(going, result.cars)
+  claim result.cars.map(car => car.offer) == going.map(car => car.offer)
   claim every car in result.cars { car.riders.size <= car.offer.seats }
 
   // No child is lost, seated twice or made up.
   claim every child: Child {
-    seats_given(child, result.cars) + times_in(child, result.stranded) == times_in(child, children)
+    seats_given(child, result.cars) + times_in(child, result.stranded)
+      == seats_given(child, going) + times_in(child, children)
   }
 
   claim result.stranded.is_empty()
     or every car in result.cars { car.riders.size == car.offer.seats }
 
-  claim result.stranded.size == max(0, children.size - seats_in(offers))
+  claim result.stranded.size == max(0, children.size - room_in(going))
   claim takes_own_first(result.cars, result.stranded)
   claim keeps_order(result.cars, result.stranded, children)
 
-  var cars = offers.map(offer => Car { offer, riders: [] })
+  var cars = copy going
   var waiting = board(edit cars, children, :own_car)
   if waiting.size <= cars.sum(car => car.room()) { waiting = largest_families_first(waiting) }
 
   // Sorting the children who wait loses none of them.
   prove every child: Child {
-    seats_given(child, cars) + times_in(child, waiting) == times_in(child, children)
+    seats_given(child, cars) + times_in(child, waiting)
+      == seats_given(child, going) + times_in(child, children)
   }
 
   stranded = board(edit cars, waiting, :any_car)
@@ -80,7 +102,7 @@ fn largest_families_first(children: [Child]) -> List<Child> {
 
 spec fn in_own_cars(cars: [Car]) -> Bool {
   every car in cars {
-    every rider in car.riders { rider.family == car.offer.driver }
+    every rider in car.riders { has_own_seat(rider, car) }
   }
 }
 
@@ -95,6 +117,7 @@ fn board(edit cars: [Car], children: [Child], choice: Choice) -> List<Child> {
 
   claim room_in(cars) - result.size == room_in(old cars) - children.size
   claim cars.map(car => car.offer) == (old cars).map(car => car.offer)
+  claim only_gain_riders(old cars, cars)
 
   // No car is filled past its seats, and a full one keeps just the riders that it had.
   claim every index, car in cars {
@@ -141,9 +164,7 @@ fn board(edit cars: [Car], children: [Child], choice: Choice) -> List<Child> {
 
     invariant if in_own_cars(old cars) {
       every car in cars {
-        every rider in car.riders {
-          rider.family == car.offer.driver or children[..done].has(rider)
-        }
+        every rider in car.riders { has_own_seat(rider, car) or children[..done].has(rider) }
       }
     }
 
