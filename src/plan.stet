@@ -1,11 +1,12 @@
 // Proposes drivers for a list of runs.
 import big { Integer }
+import ./bookings
 import ./calendar { Run }
 import ./drivers { Offer, balance_of, cars_of, is_turn_of, replaces_only_smaller, seats_in }
 import ./fair_share { are_standings_after }
 import ./ledger { Ledger, balances_follow_from_trips }
 import ./pool { Child, FamilyId, Pool, Trip }
-import ./seating { Car, Seating, seats_given, takes_own_first, times_in }
+import ./seating { Car, Seating, has_own_seat, room_in, seats_given, takes_own_first, times_in }
 
 // `balances` are the ones that the drivers were chosen by.
 pub data Proposal { run: Run, seating: Seating, balances: List<Integer> }
@@ -29,10 +30,16 @@ spec fn trips_after(pool: Pool, proposals: [Proposal]) -> [Trip] {
   pool.trips + proposals.flat_map(proposal => trips_in(proposal))
 }
 
-// Each car belongs to a family that's free, goes once, and holds no more than its seats.
+// Each car's family is free, or has booked it and isn't busy. It goes once, and holds no more than
+// its seats.
 spec fn uses_free_cars(pool: Pool, run: Run, cars: [Car]) -> Bool {
   (every car in cars {
-    is_offered(pool, run, car.offer) and car.riders.size <= car.offer.seats
+    car.riders.size <= car.offer.seats
+      and if car.is_booked() {
+        can_go(pool, run, car.offer)
+      } else {
+        is_offered(pool, run, car.offer)
+      }
   }) and every driver: FamilyId { cars_of(driver, cars.map(car => car.offer)) <= 1 }
 }
 
@@ -40,6 +47,14 @@ spec fn is_offered(pool: Pool, run: Run, offer: Offer) -> Bool {
   offer.driver < pool.families.size
     and pool.families[offer.driver].seats == offer.seats
     and pool.is_free_to_drive(offer.driver, run)
+}
+
+// Unlike `is_offered`, this doesn't ask whether the run is one of the family's usual ones.
+spec fn can_go(pool: Pool, run: Run, offer: Offer) -> Bool {
+  offer.driver < pool.families.size
+    and pool.families[offer.driver].seats == offer.seats
+    and (every busy in pool.families[offer.driver].driving.exceptions { not busy.covers(run) })
+    and (every trip in pool.trips { trip.run != run or trip.driver != offer.driver })
 }
 
 // Each child who needs a ride has one seat or is stranded, and no other child is either.
@@ -58,32 +73,43 @@ spec fn places_each_child_once(pool: Pool, run: Run, seating: Seating) -> Bool {
   }
 }
 
-// How many children would be left if every free car went full.
-spec fn seats_short(pool: Pool, run: Run) -> Int {
-  max(0, pool.children_to_drive(run).size - seats_in(offers(pool, run)))
+// How many children would be left if just the booked cars went, and went full.
+spec fn seats_to_add(pool: Pool, run: Run) -> Int {
+  booked = bookings.cars(pool, run)
+  max(0, unbooked_children(pool.children_to_drive(run), booked).size - room_in(booked))
 }
 
-spec fn needs_every_car(child_count: Int, cars: [Car]) -> Bool {
-  every car in cars {
-    seats_in(cars.map(each => each.offer)) - car.offer.seats < child_count
-  }
+// How many would be left if every free car went full too.
+spec fn seats_short(pool: Pool, run: Run) -> Int {
+  free = unbooked_offers(pool, run, bookings.cars(pool, run))
+  max(0, seats_to_add(pool, run) - seats_in(free))
+}
+
+spec fn added_among(cars: [Car]) -> [Offer] {
+  cars.filter(car => not car.is_booked()).map(car => car.offer)
+}
+
+spec fn needs_every_car(child_count: Int, added: [Offer]) -> Bool {
+  every offer in added { seats_in(added) - offer.seats < child_count }
 }
 
 spec fn takes_turns(pool: Pool, run: Run, cars: [Car], balances: [Integer]) -> Bool {
-  going = cars.map(car => car.offer)
-  every offer in going {
-    is_turn_of(offer, going, offers(pool, run), balances, pool.children_to_drive(run).size)
-      and replaces_only_smaller(offer, going, offers(pool, run), balances)
+  added = added_among(cars)
+  free = unbooked_offers(pool, run, bookings.cars(pool, run))
+  every offer in added {
+    is_turn_of(offer, added, free, balances, seats_to_add(pool, run))
+      and replaces_only_smaller(offer, added, free, balances)
   }
 }
 
-// Outside their own family's car, no child has a seat while one with a better right is left.
+// Unless it's booked or in their own family's car, no child has a seat while one with a better
+// right is left.
 spec fn strands_fairly(seating: Seating, balances: [Integer]) -> Bool {
   going = seating.cars.map(car => car.offer)
   takes_own_first(seating.cars, seating.stranded) and every left in seating.stranded {
     every car in seating.cars {
       every rider in car.riders {
-        rider.family == car.offer.driver or not has_better_right(left, rider, going, balances)
+        has_own_seat(rider, car) or not has_better_right(left, rider, going, balances)
       }
     }
   }
@@ -124,11 +150,11 @@ pub fn propose(pool: Pool, edit ledger: Ledger, runs: [Run]) -> List<Proposal> {
 
   claim if succeeds {
     every proposal in result {
-      needs_every_car(pool.children_to_drive(proposal.run).size, proposal.seating.cars)
+      needs_every_car(seats_to_add(pool, proposal.run), added_among(proposal.seating.cars))
     }
   }
 
-  // Those furthest behind drive first.
+  // Of the cars that aren't booked, those furthest behind go first.
   claim if succeeds {
     every proposal in result {
       takes_turns(pool, proposal.run, proposal.seating.cars, proposal.balances)
@@ -176,18 +202,29 @@ fn fill_cars(pool: Pool, ledger: Ledger, run: Run) -> Seating {
   claim accounts_for(pool.children_to_drive(run), result)
   claim if pool.lists_each_child_once() { places_each_child_once(pool, run, result) }
   claim result.stranded.size == seats_short(pool, run)
-  claim needs_every_car(pool.children_to_drive(run).size, result.cars)
+  claim needs_every_car(seats_to_add(pool, run), added_among(result.cars))
   claim takes_turns(pool, run, result.cars, ledger.balances)
   claim strands_fairly(result, ledger.balances)
 
-  var children = pool.children_to_drive(run)
+  riding = pool.children_to_drive(run)
+  booked = bookings.cars(pool, run)
+  var children = unbooked_children(riding, booked)
 
   // Of two families that are level, one whose child is going anyway drives first.
-  var queue = offers(pool, run)
-  queue.sort_by(offer => not children.any(child => child.family == offer.driver))
-  going = drivers.choose(queue, ledger.balances, children.size)
-  sort_by_right_to_seat(edit children, going, ledger)
-  seating.arrange(going.map(offer => Car { offer }), children)
+  var queue = unbooked_offers(pool, run, booked)
+  queue.sort_by(offer => not riding.any(child => child.family == offer.driver))
+  added = drivers.choose(queue, ledger.balances, seating.overflow(booked, children.size))
+  going = booked + added.map(offer => Car { offer })
+  sort_by_right_to_seat(edit children, going.map(car => car.offer), ledger)
+  seating.arrange(going, children)
+}
+
+fn unbooked_children(children: [Child], booked: [Car]) -> List<Child> {
+  children.filter(child => not booked.any(car => car.riders.has(child)))
+}
+
+fn unbooked_offers(pool: Pool, run: Run, booked: [Car]) -> List<Offer> {
+  offers(pool, run).filter(offer => not booked.any(car => car.offer.driver == offer.driver))
 }
 
 // The drivers' children come first, and then those of the families furthest ahead.

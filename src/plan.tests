@@ -109,6 +109,100 @@ test "a recorded trip isn't planned again, and its driver isn't asked twice" {
   expect planned(text + "trip 2027-01-11 am A: Ann, Ben") == ["mon am B: Cy"]
 }
 
+const monday_morning = three_families + "needs Ann, Ben, Cy: mon am\n"
+
+// Plans that morning with these bookings, such as "A: Ann", and the lines in `rest`.
+fn booked(cars: [Str], rest: Str = "") -> List<Text> {
+  planned(monday_morning + cars.map(car => "booked 2027-01-11 am {car}\n").join("") + rest)
+}
+
+test "a booked car goes out of turn, and its spare seats count before a car is added" {
+  expect booked(["C: Ben"]) == ["mon am C: Ann, Ben, Cy"]
+  expect booked(["C: Ben"], "family D: Di\nneeds Di: mon am")
+    == ["mon am C: Ben, Cy, Di", "mon am A: Ann"]
+}
+
+test "a booked car goes though it's needless, or outside its drives times" {
+  expect booked(["C: Ann", "B: Ben, Cy"]) == ["mon am C: Ann", "mon am B: Ben, Cy"]
+  expect planned(three_families + "needs Ann: sat am\nbooked 2027-01-16 am B: Ann")
+    == ["sat am B: Ann"]
+}
+
+test "a later booking replaces its driver's, and takes its children out of others" {
+  expect booked(["A: Ann", "B: Ben", "A: Cy"]) == ["mon am B: Ben", "mon am A: Ann, Cy"]
+  expect booked(["A: Ann, Ben", "B: Ben, Cy"]) == ["mon am A: Ann", "mon am B: Ben, Cy"]
+  expect booked(["A: Ben", "B: Ben"]) == ["mon am B: Ann, Ben, Cy"]
+}
+
+test "a child doesn't go back to an earlier booking, whatever becomes of the later one" {
+  expect booked(["C: Ben", "B: Ben", "B: Ann"]) == ["mon am B: Ann, Ben, Cy"]
+  expect booked(["C: Ben", "B: Ben"], "busy B: mon") == ["mon am A: Ann, Ben, Cy"]
+  expect booked(["C: Ben", "B: Ben"], "trip 2027-01-11 am B: Ann") == ["mon am A: Ben, Cy"]
+}
+
+test "a child who doesn't need the ride leaves before the last listed do" {
+  text = three_families + """
+    family D: Di
+    needs Ann, Ben, Cy, Di: sat am
+    booked 2027-01-16 am A: Di, Cy, Ben, Ann
+
+    """
+
+  expect planned(text) == ["sat am A: Ben, Cy, Di", "sat am no ride: Ann"]
+  expect planned(text + "away Cy: sat") == ["sat am A: Ann, Ben, Di"]
+}
+
+test "a family whose booking is cancelled is like any other" {
+  expect booked(["A: Ben"], "away Ben: mon") == ["mon am A: Ann, Cy"]
+  expect booked(["C: Ben"], "away Ben: mon") == ["mon am A: Ann, Cy"]
+  expect booked(["A: Ben"], "busy A: {each("mon", "2027-01-11")}") == ["mon am B: Ann, Ben, Cy"]
+}
+
+test "a car with no seats doesn't go, though it's booked" {
+  expect planned(monday_morning + "family D: Di\nseats D: 0\nbooked 2027-01-11 am D: Ann")
+    == ["mon am A: Ann, Ben, Cy"]
+}
+
+test "a tie goes to a family whose child is riding, even in a booked car" {
+  text = three_families + """
+    family D: Di
+    seats D: 1
+    needs Cy, Di: mon am
+    booked 2027-01-11 am D: Cy
+    """
+
+  expect planned(text) == ["mon am D: Cy", "mon am C: Di"]
+}
+
+test "if seats run short, a booked driver's child comes before a family that's further ahead" {
+  text = three_families + """
+    family D: Di
+    family E: Eve
+    seats D: 1
+    drives A: sat
+    needs Ann, Ben, Cy, Di, Eve: sat am
+    trip 2027-01-04 am B: Di
+    booked 2027-01-16 am D: Eve
+    """
+
+  expect planned(text) == ["sat am D: Eve", "sat am A: Ann, Ben, Di", "sat am no ride: Cy"]
+}
+
+test "a booked car counts toward the standings from its own run on" {
+  expect planned(three_families + "needs Ann, Ben, Cy: mon, tue am\nbooked 2027-01-11 pm A: Ann")
+    == ["mon am A: Ann, Ben, Cy", "mon pm A: Ann, Ben, Cy", "tue am B: Ann, Ben, Cy"]
+}
+
+test "booked cars can have more seats between them than an Int holds" {
+  var text = ""
+  for id in 0..200 {
+    text.add("family F{id}: C{id}\nseats F{id}: {1 << 56}\nneeds C{id}: mon am\n")
+    text.add("booked 2027-01-11 am F{id}: C{id}\n")
+  }
+
+  expect planned(text) == List<Text>.filled_by(200, id => "mon am F{id}: C{id}")
+}
+
 data Household { children: Size, seats: Size }
 
 // Follows the plans for some weeks, and counts each family's drives. All the families ride and can

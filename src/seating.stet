@@ -7,9 +7,22 @@ pub data Car { offer: Offer, riders: List<Child> = [], booked: List<Child> = [] 
 
 pub data Seating { cars: List<Car>, stranded: List<Child> }
 
-pub fn Car.room(self) -> Int { @offer.seats - @riders.size }
+pub fn Car.is_booked(self) -> Bool { not @booked.is_empty() }
+
+fn Car.room(self) -> Int { @offer.seats - @riders.size }
 
 pub spec fn room_in(cars: [Car]) -> Int { cars.sum(car => car.offer.seats - car.riders.size) }
+
+// How many of some more children wouldn't fit in these cars' spare seats.
+pub fn overflow(cars: [Car], child_count: Size) -> Size {
+  proved require every car in cars { car.riders.size <= car.offer.seats }
+  claim result == max(0, child_count - room_in(cars))
+
+  // Any number of cars of any size can be booked, so their seats may add up to more than an Int.
+  var left = child_count
+  for car in cars { left = max(0, left - car.room()) }
+  left
+}
 
 pub spec fn seats_given(child: Child, cars: [Car]) -> Int {
   cars.sum(car => car.riders.count(rider => rider == child))
@@ -31,7 +44,7 @@ pub spec fn takes_own_first(cars: [Car], left: [Child]) -> Bool {
   }
 }
 
-spec fn has_own_seat(rider: Child, car: Car) -> Bool {
+pub spec fn has_own_seat(rider: Child, car: Car) -> Bool {
   car.booked.has(rider) or rider.family == car.offer.driver
 }
 
@@ -81,7 +94,7 @@ pub fn arrange(going: [Car], children: [Child]) -> Seating {
 
   var cars = copy going
   var waiting = board(edit cars, children, :own_car)
-  if waiting.size <= cars.sum(car => car.room()) { waiting = largest_families_first(waiting) }
+  if overflow(cars, waiting.size) == 0 { waiting = largest_families_first(waiting) }
 
   // Sorting the children who wait loses none of them.
   prove every child: Child {
