@@ -1,9 +1,11 @@
 // Writes a plan out for the families.
 import time { Date }
 import unicode
+import ./bookings
 import ./ledger { Ledger }
 import ./plan { Proposal }
-import ./pool { Pool, names }
+import ./pool { Pool, Trip, names }
+import ./seating { Car }
 import ./standings { standing }
 
 // `now` is the ledger before the week, and `after` is what it will be if the plan is followed.
@@ -16,16 +18,22 @@ pub fn describe(
 ) -> Text {
   heading = "Plan for the week of {monday}\n\n"
   rows = proposals.flat_map(proposal => rows_for(pool, proposal, now))
-  if rows.is_empty() { return heading + "No child needs a ride.\n" }
+  changes = proposals.map(proposal => change_notices(pool, proposal)).join("")
+  if rows.is_empty() {
+    return paragraphs([heading + "No child needs a ride.\n", changes])
+  }
 
   columns: List<Text> = ["Run", "Driver", "Standing then", "Seats", "Riders"]
-  sections: List<Text> = [
+  paragraphs([
     heading + unicode.format_table([columns] + rows, []),
+    changes,
     proposals.filter_map(proposal => passed_over_notice(pool, proposal)).join(""),
     who_is_stranded(proposals),
     outlook(pool, proposals, now, after),
-  ]
+  ])
+}
 
+fn paragraphs(sections: [Text]) -> Text {
   sections.filter(section => not section.is_empty()).join("\n")
 }
 
@@ -37,10 +45,11 @@ fn rows_for(pool: Pool, proposal: Proposal, ledger: Ledger) -> List<List<Text>> 
   }
 
   for car in proposal.seating.cars {
+    balance = proposal.balances[car.offer.driver]
     rows.push([
       when,
       pool.families[car.offer.driver].name,
-      standing(proposal.balances[car.offer.driver], ledger.whole),
+      if car.is_booked() { "(booked)" } else { standing(balance, ledger.whole) },
       "{car.riders.size} of {car.offer.seats}",
       names(car.riders),
     ])
@@ -51,14 +60,36 @@ fn rows_for(pool: Pool, proposal: Proposal, ledger: Ledger) -> List<List<Text>> 
   rows
 }
 
+// These tell the organizer whom to call.
+fn change_notices(pool: Pool, proposal: Proposal) -> Text {
+  when = proposal.run.with_weekday()
+  bookings.promised(pool, proposal.run)
+    .flat_map(booking => changes_to(booking, pool, proposal.seating.cars))
+    .map(change => "Changed on {when}: {change}.\n")
+    .join("")
+}
+
+fn changes_to(booking: Trip, pool: Pool, cars: [Car]) -> List<Text> {
+  driver = pool.families[booking.driver].name
+  car = cars.first_where(each => each.is_booked() and each.offer.driver == booking.driver)
+    else return ["{driver}'s booking is cancelled"]
+
+  gone = booking.riders.filter(child => not car.riders.has(child))
+  joined = car.riders.filter(child => not booking.riders.has(child))
+  var changes = List<Text>()
+  if not gone.is_empty() { changes.push("{driver} doesn't take {names(gone)}") }
+  if not joined.is_empty() { changes.push("{driver} also takes {names(joined)}") }
+  changes
+}
+
 // Without this, it would look like a mistake when a family drives out of turn.
 fn passed_over_notice(pool: Pool, proposal: Proposal) -> Text? {
   cars = proposal.seating.cars
   balances = proposal.balances
   passed_over = plan.offers(pool, proposal.run).filter(offer => {
-    offer.seats > 0
-      and not cars.any(car => car.offer == offer)
-      and cars.any(car => balances[offer.driver].compare(balances[car.offer.driver]) < 0)
+    offer.seats > 0 and not cars.any(car => car.offer == offer) and cars.any(car => {
+      not car.is_booked() and balances[offer.driver].compare(balances[car.offer.driver]) < 0
+    })
   })
 
   if passed_over.is_empty() { return none }
