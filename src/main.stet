@@ -21,12 +21,16 @@ type Command =
   | explain(file: cli.File, family: Text)  // list the trips behind one family's standing
 
 data PlanOptions {
-  week: Date?,     // plan the week that has this date, such as 2027-01-11
-  as_trips: Bool,  // print trip lines, to add to the file once they're driven
-}
+  week: Date?,        // plan the week that has this date, such as 2027-01-11
+  as_trips: Bool,     // print trip lines, to add to the file once they're driven
+  as_bookings: Bool,  // print booked lines, to add to the file so that the plan stays put
+} where not (as_trips and as_bookings), "give --as-trips or --as-bookings, but not both"
 
 Options is cli.Cli { command as "COMMAND" }
-PlanOptions is cli.Cli { week as "--week DATE", as_trips as "--as-trips" }
+
+PlanOptions is cli.Cli {
+  week as "--week DATE", as_trips as "--as-trips", as_bookings as "--as-bookings"
+}
 
 const child_has_no_ride: u8 = 1
 const bad_input: u8 = 2
@@ -75,7 +79,9 @@ fn print_plan(pool: Pool, options: PlanOptions) -> u8 {
   var after = copy now
   proposals = plan.propose(pool, edit after, calendar.week_of(date))
   if options.as_trips {
-    print(plan_report.trip_lines(pool, date.monday(), proposals))
+    print(plan_report.file_lines(pool, date.monday(), proposals, :trip))
+  } else if options.as_bookings {
+    print(plan_report.file_lines(pool, date.monday(), proposals, :booked))
   } else {
     print(plan_report.describe(pool, date.monday(), proposals, now, after))
   }

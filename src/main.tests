@@ -307,6 +307,7 @@ const any_command: List<Text> = [
   "explain pool Chen",
   "plan pool --week 2027-01-11",
   "plan pool --week 2027-06-07 --as-trips",
+  "plan pool --week 2027-06-07 --as-bookings",
 ]
 
 test "a child who is away isn't charged, since the file is refused" with scenarios {
@@ -608,4 +609,28 @@ test "a booking is reported as cancelled though its family is then asked to driv
     "Changed on mon 2027-01-11 am: Alvarez's booking is cancelled.",
     "",
   ]
+}
+
+test "a plan is printed as bookings, which give the same plan when they're added" with scenarios {
+  text = short_week + short_week_booked.repeat(each(0..=2))
+  expect carpool("plan pool --week 2027-01-11 --as-bookings", text)
+    == CommandResult { exit_code: 1, stdout: short_week_booked }
+}
+
+test "both options print booked cars as they now stand, and no changes" with scenarios {
+  (option, word) = each(("--as-trips", "trip"), ("--as-bookings", "booked"))
+  text = one_morning + """
+    booked 2027-01-11 am Chen: Ben, Ana
+    booked 2027-01-11 pm Brown: Ben
+    away Ben: 2027-01-11
+    """
+
+  expect carpool("plan pool --week 2027-01-11 {option}", text)
+    == CommandResult { stdout: "# The week of 2027-01-11.\n{word} 2027-01-11 am Chen: Ana, Mei\n" }
+}
+
+test "a plan can't be printed as both trips and bookings" with scenarios {
+  result = carpool("plan pool --as-trips --as-bookings", one_morning)
+  expect result.exit_code == 2 and result.stdout == ""
+  expect result.stderr.contains("give --as-trips or --as-bookings, but not both")
 }

@@ -262,7 +262,7 @@ test "a plan's trip lines read back as its trips, and leave nothing more to driv
   var ledger = ledger_of(pool)
   proposals = plan.propose(pool, edit ledger, calendar.week_of(monday))
 
-  later = pool_file.parse(text + plan_report.trip_lines(pool, monday, proposals))
+  later = pool_file.parse(text + plan_report.file_lines(pool, monday, proposals, :trip))
   expect later.trips == pool.trips + proposals.flat_map(proposal => proposal.trips())
   var later_ledger = ledger_of(later)
   expect later_ledger.balances == ledger.balances
@@ -400,7 +400,7 @@ test "the reports show each car, and name each child who has no ride" (seed: u64
   var after = copy now
   proposals = plan.propose(pool, edit after, calendar.week_of(monday))
   report = plan_report.describe(pool, monday, proposals, now, after)
-  lines = plan_report.trip_lines(pool, monday, proposals)
+  lines = plan_report.file_lines(pool, monday, proposals, :trip)
 
   for slot, proposal in proposals {
     when = "{day_names[slot / 2]} {date_of(slot / 2)} {leg_names[slot % 2]}"

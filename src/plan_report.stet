@@ -124,13 +124,17 @@ fn outlook(pool: Pool, proposals: [Proposal], now: Ledger, after: Ledger) -> Tex
   unicode.format_table(rows, [])
 }
 
-// Writes the plan as lines for the organizer's file, to be added once the trips have been driven.
-pub fn trip_lines(pool: Pool, monday: Date, proposals: [Proposal]) -> Text {
+// The word that starts each car's line.
+pub type LineKind = trip | booked
+
+// Writes the plan as lines for the organizer's file.
+pub fn file_lines(pool: Pool, monday: Date, proposals: [Proposal], kind: LineKind) -> Text {
   // Starting with a comment makes it safe to append this to a file whose last line has no newline.
   var text = "# The week of {monday}.\n"
   for proposal in proposals {
     for trip in proposal.trips() {
-      text.add("trip {trip.run} {pool.families[trip.driver].name}: {names(trip.riders)}\n")
+      driver = pool.families[trip.driver].name
+      text.add("{kind.name} {trip.run} {driver}: {names(trip.riders)}\n")
     }
 
     if no_ride_notice(proposal) is some(notice) { text.add("# {notice}\n") }
