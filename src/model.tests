@@ -4,7 +4,7 @@ import random
 import time { Date }
 import ./calendar
 import ./ledger { Ledger }
-import ./plan
+import ./plan { Proposal }
 import ./plan_report
 import ./pool { Child, Pool }
 import ./pool_file
@@ -14,14 +14,18 @@ import ./pool_file
 data ModelFamily { seats: Int, free_slots: List<Int>, sixtieths: Int = 0 }
 data ModelChild { name: Text, family: Int, slots: List<Int> }
 data ModelTrip { slot: Int, driver: Int, users: List<Int> }
+data ModelBooking { slot: Int, driver: Int, riders: List<Text> }
 
 // `text` says the same as the other fields, as the organizer would write it. `dated` has the head
-// of each line, such as "busy F2", with each slot that the line's dates cover.
+// of each line, such as "busy F2", with each slot that the line's dates cover. `covered` counts its
+// weekdays too.
 data World {
   families: List<ModelFamily> = [],
   children: List<ModelChild> = [],
   trips: List<ModelTrip> = [],
+  bookings: List<ModelBooking> = [],
   dated: Set<(Text, Int)> = Set(),
+  covered: Set<(Text, Int)> = Set(),
   text: Text = "",
 }
 
@@ -78,7 +82,9 @@ fn World.add_line(
     for slot in period.slots { @dated.add((head, slot)) }
   }
 
-  periods.flat_map(period => period.slots)
+  slots = periods.flat_map(period => period.slots)
+  for slot in slots { @covered.add((head, slot)) }
+  slots
 }
 
 // Writes two lines of habits with their exceptions in between, and returns the slots that are left.
@@ -169,17 +175,71 @@ fn random_world(seed: u64) -> World {
   world
 }
 
+fn World.book(edit self, slot: Int, driver: Int, riders: [Text]) {
+  when = "{date_of(slot.floor_div(2))} {leg_names[slot.floor_mod(2)]}"
+  @text.add("booked {when} F{driver}: {riders.join(", ")}\n")
+  for edit other in @bookings {
+    if other.slot != slot { continue }
+    other.riders.retain(name => other.driver != driver and not riders.has(name))
+  }
+
+  @bookings.retain(other => not other.riders.is_empty())
+  @bookings.push(ModelBooking { slot, driver, riders: copy riders })
+}
+
+// Books any cars and children, whatever the other lines say, and often several on one run.
+fn booked_world(seed: u64) -> World {
+  var world = random_world(seed), rng = random.new(~seed)
+  owners = [0, 1, 2, 3, 4].filter(id => world.text.contains("seats F{id}:"))
+  line_count = rng.below(40)
+  for _ in 0..line_count {
+    driver = rng.choice(owners) else break
+    var names = world.children.map(child => child.name)
+    rng.shuffle(edit names)
+    slot = rng.below(16) - 1
+    world.book(slot, driver, names.first_items(1 + rng.below(5)))
+  }
+
+  world
+}
+
+fn each_world(seed: u64) -> World { each(random_world(seed), booked_world(seed)) }
+
+// Call this and the next before the slot's planned cars are driven.
+fn World.heeded_bookings(self, slot: Int) -> List<ModelBooking> {
+  @bookings.filter(booking => {
+    booking.slot == slot
+      and not @trips.any(trip => trip.slot == slot and trip.driver == booking.driver)
+  })
+}
+
+fn World.standing_bookings(self, slot: Int) -> List<ModelBooking> {
+  var standing = @heeded_bookings(slot)
+  for edit booking in standing {
+    booking.riders.retain(
+      name => @children.any(child => child.name == name and child.slots.has(slot))
+    )
+    while booking.riders.size > @families[booking.driver].seats { _ = booking.riders.pop() }
+  }
+
+  standing.filter(booking => {
+    not booking.riders.is_empty() and not @covered.has(("busy F{booking.driver}", slot))
+  })
+}
+
 // Tries every set of free cars, in an order that calls on a family only once every set of those
-// further behind has been tried. Returns the first that seats as many children as any can.
+// further behind has been tried. Returns the booked cars, and the first set that then seats as many
+// children as any can.
 fn World.fairest_drivers(self, slot: Int) -> List<Int> {
   going = @children.filter(child => child.slots.has(slot))
+  booked = @standing_bookings(slot).map(booking => booking.driver)
   queue = [0, 1, 2, 3, 4]
-    .filter(id => @families[id].free_slots.has(slot))
+    .filter(id => @families[id].free_slots.has(slot) and not booked.has(id))
     .sorted_by(id => (@families[id].sixtieths, going.all(child => child.family != id)))
-  wanted = min(going.size, queue.sum(id => @families[id].seats))
+  wanted = min(going.size, (booked + queue).sum(id => @families[id].seats))
 
   for subset in 0..(1 << queue.size) {
-    var drivers = List<Int>()
+    var drivers = copy booked
     for position, id in queue {
       if ((subset >> position) & 1) == 1 { drivers.push(id) }
     }
@@ -190,18 +250,28 @@ fn World.fairest_drivers(self, slot: Int) -> List<Int> {
   panic("all the cars together seat too few")
 }
 
-// Lists those who need a ride by their right to a seat: the children who fit in their own family's
-// car, the drivers' other children, and then the rest. The furthest ahead come first in each group.
+// Lists those who need a ride by their right to a seat: the children who are booked or then fit in
+// their own family's car, the drivers' other children, and then the rest. The furthest ahead come
+// first in each group.
 fn World.first_to_be_seated(self, slot: Int, drivers: [Int]) -> List<Text> {
   going = @children.filter(child => child.slots.has(slot))
+  booked = @standing_bookings(slot)
+  booked_names = booked.flat_map(booking => booking.riders)
   going
     .sorted_by(child => {
       family = @families[child.family]
-      siblings_before =
-        going.count(other => other.family == child.family and other.name < child.name)
-      group = if not drivers.has(child.family) {
+      seats_booked = booked.filter(car => car.driver == child.family).sum(car => car.riders.size)
+      siblings_before = going.count(other => {
+        other.family == child.family
+          and other.name < child.name
+          and not booked_names.has(other.name)
+      })
+
+      group = if booked_names.has(child.name) {
+        0
+      } else if not drivers.has(child.family) {
         2
-      } else if siblings_before < family.seats {
+      } else if seats_booked + siblings_before < family.seats {
         0
       } else {
         1
@@ -213,7 +283,7 @@ fn World.first_to_be_seated(self, slot: Int, drivers: [Int]) -> List<Text> {
 }
 
 test "a week's plan and its balances agree with the model" (seed: u64) {
-  var world = random_world(seed)
+  var world = each_world(seed)
   pool = pool_file.parse(world.text)
   var ledger = ledger_of(pool)
   proposals = plan.propose(pool, edit ledger, calendar.week_of(monday))
@@ -235,11 +305,20 @@ test "a week's plan and its balances agree with the model" (seed: u64) {
     seat_count = min(in_line.size, drivers.sum(id => world.families[id].seats))
     expect stranded.map(child => child.name) == in_line[seat_count..]
 
-    for trip in trips {
+    booked = world.standing_bookings(slot)
+    booked_names = booked.flat_map(booking => booking.riders)
+    for index, trip in trips {
+      promised: List<Text> = if booked.get(index) is some(booking) { booking.riders } else { [] }
+      expect trip.riders.first_items(promised.size).map(child => child.name) == promised
+
       seats = world.families[trip.driver].seats
       expect 1 <= trip.riders.size <= seats and (stranded.is_empty() or trip.riders.size == seats)
-      own = world.children.count(child => child.family == trip.driver and child.slots.has(slot))
-      expect trip.riders.count(child => child.family == trip.driver) == min(own, seats)
+      own = world.children.count(child => {
+        child.family == trip.driver and child.slots.has(slot) and not booked_names.has(child.name)
+      })
+
+      expect trip.riders[promised.size..].count(child => child.family == trip.driver)
+        == min(own, seats - promised.size)
       world.drive(slot, trip.driver, trip.riders.map(child => child.name))
     }
   }
@@ -257,7 +336,7 @@ fn ledger_of(pool: Pool) -> Ledger {
 
 // The claims stop at the plan, and it's these lines that the families are charged by in the end.
 test "a plan's trip lines read back as its trips, and leave nothing more to drive" (seed: u64) {
-  text = random_world(seed).text
+  text = each_world(seed).text
   pool = pool_file.parse(text)
   var ledger = ledger_of(pool)
   proposals = plan.propose(pool, edit ledger, calendar.week_of(monday))
@@ -271,6 +350,83 @@ test "a plan's trip lines read back as its trips, and leave nothing more to driv
     expect again.seating.cars.is_empty()
     expect sorted_names(again.seating.stranded) == sorted_names(proposals[slot].seating.stranded)
   }
+}
+
+data Outcome { pool: Pool, proposals: List<Proposal>, now: Ledger, after: Ledger }
+
+fn outcome_of(text: Str) -> Outcome {
+  pool = pool_file.parse(text)
+  now = ledger_of(pool)
+  var after = copy now
+  proposals = plan.propose(pool, edit after, calendar.week_of(monday))
+  Outcome { pool, proposals, now, after }
+}
+
+fn Outcome.booked_lines(self) -> Text { plan_report.file_lines(@pool, monday, @proposals, :booked) }
+
+fn Outcome.report(self) -> Text {
+  plan_report.describe(@pool, monday, @proposals, @now, @after)
+}
+
+test "adding a plan's booked lines, even twice, changes no car, rider or standing" (seed: u64) {
+  text = each_world(seed).text
+  first = outcome_of(text)
+  again = outcome_of(text + first.booked_lines().repeat(each(1, 2)))
+
+  expect again.booked_lines() == first.booked_lines()
+  expect again.after.balances == first.after.balances
+  expect again.proposals.all(proposal => proposal.seating.cars.all(car => car.booked == car.riders))
+  for slot, proposal in again.proposals { expect proposal.trips() == first.proposals[slot].trips() }
+}
+
+test "once a week is booked, a change to one run moves nobody on another" (seed: u64) {
+  world = each_world(seed)
+  text = world.text + outcome_of(world.text).booked_lines()
+  var rng = random.new(seed), changes = ""
+  changed_slot = rng.below(14)
+  when = "{day_names[changed_slot / 2]} {leg_names[changed_slot % 2]}"
+  for child in world.children {
+    changes.add("{if rng.below(3) == 0 { "away" } else { "needs" }} {child.name}: {when}\n")
+  }
+
+  for id, family in world.families {
+    if family.seats > 0 and rng.below(3) == 0 { changes.add("busy F{id}: {when}\n") }
+  }
+
+  before = outcome_of(text)
+  for slot, proposal in outcome_of(text + changes).proposals {
+    if slot != changed_slot { expect proposal.trips() == before.proposals[slot].trips() }
+  }
+}
+
+test "the report lists just the changes to the bookings, by run and then by line" (seed: u64) {
+  world = booked_world(seed)
+  outcome = outcome_of(world.text)
+  report = outcome.report()
+  var expected = List<Text>()
+  for slot, proposal in outcome.proposals {
+    when = "{day_names[slot / 2]} {date_of(slot / 2)} {leg_names[slot % 2]}"
+    standing = world.standing_bookings(slot)
+    expect rows_of(report, when).filter(row => row.has("(booked)")).map(row => row[1])
+      == standing.map(booking => "F{booking.driver}")
+
+    for booking in world.heeded_bookings(slot) {
+      start = "Changed on {when}: F{booking.driver}"
+      index = standing.find_where(other => other.driver == booking.driver) else {
+        expected.push("{start}'s booking is cancelled.")
+        continue
+      }
+
+      kept = standing[index].riders
+      gone = booking.riders.filter(name => not kept.has(name))
+      joined = proposal.trips()[index].riders[kept.size..].map(child => child.name)
+      if not gone.is_empty() { expected.push("{start} doesn't take {gone.join(", ")}.") }
+      if not joined.is_empty() { expected.push("{start} also takes {joined.join(", ")}.") }
+    }
+  }
+
+  expect report.lines().filter(line => line.starts_with("Changed")).join("\n")
+    == expected.join("\n")
 }
 
 fn sorted_names(children: [Child]) -> List<Text> { children.map(child => child.name).sorted() }
@@ -288,7 +444,7 @@ const line_breaks: List<Text> = [
 ]
 
 test "every line is read and counted, whatever comments and breaks are around it" (seed: u64) {
-  plain = random_world(seed).text
+  plain = each_world(seed).text
   var rng = random.new(seed), text = ""
   for line in plain.lines() {
     comment = if rng.below(2) == 0 { " # closed: mon" } else { "" }
@@ -395,11 +551,9 @@ fn rows_of(report: Str, start: Str) -> List<List<Text>> {
 }
 
 test "the reports show each car, and name each child who has no ride" (seed: u64) {
-  pool = pool_file.parse(random_world(seed).text)
-  now = ledger_of(pool)
-  var after = copy now
-  proposals = plan.propose(pool, edit after, calendar.week_of(monday))
-  report = plan_report.describe(pool, monday, proposals, now, after)
+  outcome = outcome_of(each_world(seed).text)
+  Outcome { pool, proposals, .. } = outcome
+  report = outcome.report()
   lines = plan_report.file_lines(pool, monday, proposals, :trip)
 
   for slot, proposal in proposals {
@@ -428,4 +582,17 @@ test "the generated carpools have every kind of line" {
     each("closed: ", "busy ", "away ", " to fri", " to 2027", "trip 2027-01-13", "seats F2: 0")
   expect texts.any(text => text.contains(sample))
   expect texts.any(text => not text.contains("seats F0"))
+}
+
+test "the generated bookings meet every kind of change" {
+  reports = List<Text>.filled_by(20, seed => outcome_of(booked_world(u64(seed)).text).report())
+  for sample in [
+    "(booked)",
+    "is cancelled",
+    "doesn't take",
+    "also takes",
+    "every free car is full",
+  ] {
+    expect reports.any(report => report.contains(sample))
+  }
 }
