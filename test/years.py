@@ -69,6 +69,30 @@ def following_the_plan_keeps_a_year_fair():
         assert all(abs(standing) <= 2 for standing in standings.values()), (monday, standings)
 
 
+def a_year_of_booking_changing_and_recording_keeps_each_promise():
+    rng = random.Random(3)
+    lines = []
+    for family in "ABCDE":
+        lines += [
+            f"family {family}: {family}-1",
+            f"seats {family}: 3",
+            f"drives {family}: mon to fri",
+            f"needs {family}-1: mon to fri",
+        ]
+
+    for week in range(40):
+        monday = date(2027, 1, 4) + timedelta(weeks=week)
+        booked = carpool("plan", lines, "--week", str(monday), "--as-bookings").splitlines()
+        day = str(monday + timedelta(rng.randrange(5)))
+        lines += [*booked, f"away {rng.choice('ABCDE')}-1: {day}", f"busy {rng.choice('ABCDE')}: {day}"]
+        trips = carpool("plan", lines, "--week", str(monday), "--as-trips").splitlines()
+        promised = [line.replace("booked", "trip") for line in booked if day not in line]
+        assert [line for line in trips if day not in line] == promised, (booked, trips)
+        lines += trips
+
+    checked_standings(lines)
+
+
 def a_large_pool_with_a_long_history_stays_exact():
     rng = random.Random(2)
     families = [f"F{number}" for number in range(60)]
@@ -87,13 +111,17 @@ def a_large_pool_with_a_long_history_stays_exact():
         absent, *riders = rng.sample(children, rng.randint(2, 13))
         lines.append(f"trip {when} am {rng.choice(families)}: {', '.join(riders)}")
         lines.append(f"away {absent}: {when}")
+        lines.append(f"booked {when} am {families[day % 60]}: {absent}, {', '.join(riders)}")
 
     checked_standings(lines)
     assert "Every child has a ride." in carpool("plan", lines, "--week", "2027-01-11")
+    booked = carpool("plan", lines, "--week", "2027-01-11", "--as-bookings")
+    assert carpool("plan", lines + booked.splitlines(), "--week", "2027-01-11", "--as-bookings") == booked
 
     statement = carpool("explain", lines, "F7").splitlines()
     assert statement[-1].endswith("  " + statement[0].removeprefix("F7: "))
 
 
 following_the_plan_keeps_a_year_fair()
+a_year_of_booking_changing_and_recording_keeps_each_promise()
 a_large_pool_with_a_long_history_stays_exact()
