@@ -72,7 +72,7 @@ fn a_week_from_today() -> Date {
 
 // Returns the exit code.
 fn print_plan(pool: Pool, options: PlanOptions) -> u8 {
-  proved require pool.lists_each_child_once()
+  proved require pool.lists_each_child_once(), pool.repeats_no_child_in_a_booking()
 
   date = options.week else a_week_from_today()
   now = ledger_of(pool)

@@ -1,12 +1,14 @@
 // Proposes drivers for a list of runs.
 import big { Integer }
-import ./bookings
+import ./bookings { are_honored, can_go }
 import ./calendar { Run }
 import ./drivers { Offer, balance_of, cars_of, is_turn_of, replaces_only_smaller, seats_in }
 import ./fair_share { are_standings_after }
 import ./ledger { Ledger, balances_follow_from_trips }
 import ./pool { Child, FamilyId, Pool, Trip }
-import ./seating { Car, Seating, has_own_seat, room_in, seats_given, takes_own_first, times_in }
+import ./seating {
+  Car, Seating, has_own_seat, only_gain_riders, room_in, seats_given, takes_own_first, times_in,
+}
 
 // `balances` are the ones that the drivers were chosen by.
 pub data Proposal { run: Run, seating: Seating, balances: List<Integer> }
@@ -47,14 +49,6 @@ spec fn is_offered(pool: Pool, run: Run, offer: Offer) -> Bool {
   offer.driver < pool.families.size
     and pool.families[offer.driver].seats == offer.seats
     and pool.is_free_to_drive(offer.driver, run)
-}
-
-// Unlike `is_offered`, this doesn't ask whether the run is one of the family's usual ones.
-spec fn can_go(pool: Pool, run: Run, offer: Offer) -> Bool {
-  offer.driver < pool.families.size
-    and pool.families[offer.driver].seats == offer.seats
-    and (every busy in pool.families[offer.driver].driving.exceptions { not busy.covers(run) })
-    and (every trip in pool.trips { trip.run != run or trip.driver != offer.driver })
 }
 
 // Each child who needs a ride has one seat or is stranded, and no other child is either.
@@ -126,7 +120,8 @@ spec fn has_better_right(child: Child, other: Child, going: [Offer], balances: [
 
 // Each run is entered in the ledger before the next is planned, so the turn moves on.
 pub fn propose(pool: Pool, edit ledger: Ledger, runs: [Run]) -> List<Proposal> {
-  proved require pool.lists_each_child_once(), ledger.holds(pool.trips)
+  proved require pool.lists_each_child_once(), pool.repeats_no_child_in_a_booking()
+  proved require ledger.holds(pool.trips)
   claim if succeeds { result.map(proposal => proposal.run) == runs }
   claim if succeeds {
     every proposal in result { uses_free_cars(pool, proposal.run, proposal.seating.cars) }
@@ -152,6 +147,11 @@ pub fn propose(pool: Pool, edit ledger: Ledger, runs: [Run]) -> List<Proposal> {
     every proposal in result {
       needs_every_car(seats_to_add(pool, proposal.run), added_among(proposal.seating.cars))
     }
+  }
+
+  // A booking that stands keeps its driver and remaining children, whatever the other runs have.
+  claim if succeeds {
+    every proposal in result { are_honored(pool, proposal.run, proposal.seating.cars) }
   }
 
   // Of the cars that aren't booked, those furthest behind go first.
@@ -198,9 +198,11 @@ pub fn propose(pool: Pool, edit ledger: Ledger, runs: [Run]) -> List<Proposal> {
 }
 
 fn fill_cars(pool: Pool, ledger: Ledger, run: Run) -> Seating {
+  proved require pool.lists_each_child_once(), pool.repeats_no_child_in_a_booking()
+  claim are_honored(pool, run, result.cars)
   claim uses_free_cars(pool, run, result.cars)
   claim accounts_for(pool.children_to_drive(run), result)
-  claim if pool.lists_each_child_once() { places_each_child_once(pool, run, result) }
+  claim places_each_child_once(pool, run, result)
   claim result.stranded.size == seats_short(pool, run)
   claim needs_every_car(seats_to_add(pool, run), added_among(result.cars))
   claim takes_turns(pool, run, result.cars, ledger.balances)
@@ -209,21 +211,80 @@ fn fill_cars(pool: Pool, ledger: Ledger, run: Run) -> Seating {
   riding = pool.children_to_drive(run)
   booked = bookings.cars(pool, run)
   var children = unbooked_children(riding, booked)
+  prove every child: Child { times_in(child, riding) <= 1 }
+  prove every child: Child {
+    (seats_given(child, booked) > 0) == booked.any(car => car.riders.has(child))
+  }
+
+  prove every child: Child {
+    if seats_given(child, booked) > 0 { riding.has(child) }
+  }
+
+  prove every child: Child {
+    seats_given(child, booked) + times_in(child, children) == times_in(child, riding)
+  }
 
   // Of two families that are level, one whose child is going anyway drives first.
   var queue = unbooked_offers(pool, run, booked)
   queue.sort_by(offer => not riding.any(child => child.family == offer.driver))
   added = drivers.choose(queue, ledger.balances, seating.overflow(booked, children.size))
+  spec standing = booked
   going = booked + added.map(offer => Car { offer })
-  sort_by_right_to_seat(edit children, going.map(car => car.offer), ledger)
-  seating.arrange(going, children)
+  prove every offer in added { is_offered(pool, run, offer) }
+  prove going.map(car => car.offer) == standing.map(car => car.offer) + added
+  prove every driver: FamilyId {
+    cars_of(driver, standing.map(car => car.offer)) + cars_of(driver, queue) <= 1
+  }
+
+  prove uses_free_cars(pool, run, going)
+  prove every child: Child { seats_given(child, going) == seats_given(child, standing) }
+  prove room_in(going) == room_in(standing) + seats_in(added)
+  prove added_among(going) == added
+  prove takes_turns(pool, run, going, ledger.balances)
+  going_offers = going.map(car => car.offer)
+  sort_by_right_to_seat(edit children, going_offers, ledger)
+  prove every a: Child {
+    every b: Child {
+      if appears_before(children, a, b) {
+        not has_better_right(b, a, going_offers, ledger.balances)
+      }
+    }
+  }
+
+  arranged = seating.arrange(going, children)
+  proof keeps_added(going, arranged.cars)
+  prove arranged.cars.map(car => car.offer) == going_offers
+  arranged
+}
+
+proof fn keeps_added(before: [Car], after: [Car]) {
+  require only_gain_riders(before, after)
+  claim added_among(after) == added_among(before)
+
+  if before.size > 0 {
+    keeps_added(before[..before.size - 1], after[..after.size - 1])
+  }
 }
 
 fn unbooked_children(children: [Child], booked: [Car]) -> List<Child> {
+  claim every child: Child {
+    times_in(child, result)
+      == if seats_given(child, booked) > 0 { 0 } else { times_in(child, children) }
+  }
+
   children.filter(child => not booked.any(car => car.riders.has(child)))
 }
 
 fn unbooked_offers(pool: Pool, run: Run, booked: [Car]) -> List<Offer> {
+  claim every offer: Offer {
+    result.has(offer)
+      == (is_offered(pool, run, offer) and every car in booked { car.offer.driver != offer.driver })
+  }
+
+  claim every driver: FamilyId {
+    cars_of(driver, result) <= if cars_of(driver, booked.map(car => car.offer)) > 0 { 0 } else { 1 }
+  }
+
   offers(pool, run).filter(offer => not booked.any(car => car.offer.driver == offer.driver))
 }
 

@@ -34,6 +34,12 @@ pub spec fn Pool.has_one_trip_per_driver_and_run(self) -> Bool {
   @trips.all_distinct(trip => (trip.run, trip.driver))
 }
 
+pub spec fn Pool.repeats_no_child_in_a_booking(self) -> Bool {
+  every booking in @bookings {
+    every child: Child { booking.riders.count(rider => rider == child) <= 1 }
+  }
+}
+
 pub fn Pool.find_family(self, name: Str) -> FamilyId? {
   key = unicode.name_key(name)
   @families.find_where(family => unicode.name_key(family.name) == key)

@@ -33,6 +33,7 @@ type Reader {
   absences: List<Absence> = [],
 }
   claim @pool.lists_each_child_once()
+  claim @pool.repeats_no_child_in_a_booking()
   claim @pool.has_one_trip_per_driver_and_run()
   claim every trip in @pool.trips { @cars_taken.has((trip.run, trip.driver)) }
   claim every passenger in @pool.passengers {
@@ -40,7 +41,9 @@ type Reader {
   }
 
 pub fn parse(text: Str) -> Pool {
-  claim if succeeds { result.lists_each_child_once() }
+  claim if succeeds {
+    result.lists_each_child_once() and result.repeats_no_child_in_a_booking()
+  }
 
   // Nobody is credited twice for one run.
   claim if succeeds { result.has_one_trip_per_driver_and_run() }
