@@ -4,9 +4,8 @@ import ./drivers { Offer }
 import ./pool { Child, FamilyId, Pool, Trip }
 import ./seating { Car, seats_given, times_in }
 
-// These spec functions say the rules of one line, `pool.bookings[index]`.
-
-// The line is for this run, and its driver has neither a later booking nor a recorded trip on it.
+// The line at `pool.bookings[index]` is for this run, and its driver has neither a later booking
+// nor a recorded trip on it.
 spec fn is_heeded(pool: Pool, run: Run, index: Int) -> Bool {
   line = pool.bookings.get(index) else return false
   line.run == run
@@ -105,15 +104,6 @@ pub fn promised(pool: Pool, run: Run) -> List<Trip> {
 
     invariant every child: Child {
       taken.has(child) == has_rider(pool.bookings[at..], run, child)
-    }
-
-    invariant every index in at..pool.bookings.size {
-      if is_heeded(pool, run, index) and not not_rebooked(pool, run, index).is_empty() {
-        any booking in found {
-          booking.driver == pool.bookings[index].driver
-            and booking.riders == not_rebooked(pool, run, index)
-        }
-      }
     }
 
     invariant every booking in found {

@@ -211,11 +211,9 @@ fn fill_cars(pool: Pool, ledger: Ledger, run: Run) -> Seating {
   riding = pool.children_to_drive(run)
   booked = bookings.cars(pool, run)
   var children = unbooked_children(riding, booked)
-  prove every child: Child { times_in(child, riding) <= 1 }
-  prove every child: Child {
-    (seats_given(child, booked) > 0) == booked.any(car => car.riders.has(child))
-  }
 
+  // Each child who needs a ride is either booked or still to be seated.
+  prove every child: Child { times_in(child, riding) <= 1 }
   prove every child: Child {
     if seats_given(child, booked) > 0 { riding.has(child) }
   }
@@ -230,17 +228,15 @@ fn fill_cars(pool: Pool, ledger: Ledger, run: Run) -> Seating {
   added = drivers.choose(queue, ledger.balances, seating.overflow(booked, children.size))
   spec standing = booked
   going = booked + added.map(offer => Car { offer })
-  prove every offer in added { is_offered(pool, run, offer) }
-  prove going.map(car => car.offer) == standing.map(car => car.offer) + added
-  prove every driver: FamilyId {
-    cars_of(driver, standing.map(car => car.offer)) + cars_of(driver, queue) <= 1
-  }
 
+  // The rules about drivers hold already, and seating changes none of them.
+  prove every offer in added { is_offered(pool, run, offer) }
   prove uses_free_cars(pool, run, going)
   prove every child: Child { seats_given(child, going) == seats_given(child, standing) }
   prove room_in(going) == room_in(standing) + seats_in(added)
   prove added_among(going) == added
   prove takes_turns(pool, run, going, ledger.balances)
+
   going_offers = going.map(car => car.offer)
   sort_by_right_to_seat(edit children, going_offers, ledger)
   prove every a: Child {
@@ -257,6 +253,7 @@ fn fill_cars(pool: Pool, ledger: Ledger, run: Run) -> Seating {
   arranged
 }
 
+// Seating more children doesn't change which cars count as added.
 proof fn keeps_added(before: [Car], after: [Car]) {
   require only_gain_riders(before, after)
   claim added_among(after) == added_among(before)
