@@ -47,17 +47,18 @@
   ride. Any other drivers for that run are chosen by standings that count its recorded cars alone,
   and then all of its cars are divided together.
 - A later booking for a run replaces its driver's earlier one, and takes its children out of any
-  other, without notice. They don't go back, even if the later one is replaced, ignored or cancelled.
+  other, without notice. They don't go back if the later one is replaced, ignored or cancelled.
 - A booking whose driver has a recorded trip on that run is ignored, without notice.
 - A child who doesn't need the ride leaves a booking, and then the last listed leave until the rest
   fit. It's cancelled if nobody is left or a `busy` line covers the run, even by weekday. Its family
-  is then like any other, so it may still be asked to drive.
+  is then like any other, so it may still be asked to drive. The cancellation is listed in every
+  plan of that week, until the line is deleted, overridden or ignored.
 - Any other booking goes, even out of turn or needlessly, and its spare seats count before a car is
   added. Booked children stay where they are, even if their own family's car is added.
 - A booked car counts toward the standings like any planned car. So it has no say in who else drives
   on its own run or an earlier one, except by its seats.
-- A run lists its recorded cars, then its booked ones in the order of their lines, and then the added
-  ones. A car's booked riders come first, in the line's order.
+- A run lists its recorded cars, then its booked ones in the order of their lines, and then the
+  added ones. A car's booked riders come first, in the line's order.
 - A booked car never causes a "Passed over" notice, and its driver isn't named in one for that run.
 - `standings` counts cars in its heading and under Drove, and one share for each run under "Shares
   used". `explain` has a row for each run, with drivers and riders in the order of the trip lines.

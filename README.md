@@ -16,6 +16,7 @@ everything in out/ together.
     out/carpool explain example.txt Brown           # one family, run by run
     out/carpool plan example.txt                    # next week's drivers
     out/carpool plan example.txt --week 2027-01-11  # the week that has this date
+    out/carpool plan example.txt --week 2027-01-11 --as-bookings
     out/carpool plan example.txt --week 2027-01-11 --as-trips
 
 A plan starts like this, and goes on to name each child who has no ride:
@@ -25,11 +26,43 @@ A plan starts like this, and goes on to name each child who has no ride:
     mon 2027-01-11 pm  Brown    1 1/3 behind   3 of 3  Ana, Luis, Mei
     mon 2027-01-11 pm  Evans    2/3 behind     1 of 3  Tom
 
-The program never changes your file. `--as-trips` prints the plan as `trip` lines: once the week is
-over, add them to the file, and correct any that went differently.
+The program never changes your file. `--as-bookings` prints the plan as `booked` lines for you to
+add, and `--as-trips` prints it as `trip` lines. Give only one of them.
 
 It exits with 1 if a plan leaves a child without a ride, with 2 for a mistake in the file or the
 command, and with 3 if the output couldn't be written or Python's answer was wrong.
+
+## The week's routine
+These commands use a copy of example.txt named pool.txt.
+
+**1. Book.** When you're happy with the plan, add it to the file. From then on, a change to one run
+moves nobody on another run's booked cars.
+
+    out/carpool plan pool.txt --week 2027-01-11 --as-bookings >> pool.txt
+
+**2. Change.** Add a line for each thing that comes up. To volunteer or swap, add a `booked` line: it
+replaces that driver's earlier booking for the run, and takes its children out of any other.
+
+    away Mei: 2027-01-11
+    booked 2027-01-13 am Chen: Mei, Ana, Ben
+
+Then plan again. Booked cars are marked `(booked)`, and lines below the table say whom to call:
+
+    Changed on mon 2027-01-11 am: Alvarez doesn't take Mei.
+    Changed on mon 2027-01-11 pm: Brown doesn't take Mei.
+
+A swap that you wrote yourself, like Chen's for Brown here, isn't listed. Once you've called, book
+again, so that added cars and riders stay put too.
+
+A child who no longer needs the ride leaves the booking, as do the last listed if there are too many
+for the seats. It's cancelled if no child is left, or if a `busy` line covers the run. Otherwise the
+car goes, even out of turn or outside its `drives` times, and its children keep their seats. Other
+children get its spare seats before a car is added.
+
+**3. Record.** Once the week is over, add its trips, and correct any that went differently. Only
+trips count in `standings` and `explain`. The bookings can stay in the file.
+
+    out/carpool plan pool.txt --week 2027-01-11 --as-trips >> pool.txt
 
 ## The file
 [example.txt](example.txt) has five families. A `#` starts a comment.
@@ -37,13 +70,14 @@ command, and with 3 if the output couldn't be written or Python's answer was wro
 | Line | What it says |
 |-|-|
 | `family Alvarez: Ana, Luis` | A family and its children. It comes before any line that names them. |
-| `seats Alvarez: 4` | Room for children in their car, their own included. It comes before `drives` and `busy`. |
+| `seats Alvarez: 4` | Room for children in their car, their own included. It comes before `drives`, `busy` and `booked`. |
 | `drives Alvarez: mon to wed, fri pm` | When they can drive. |
 | `busy Alvarez: 2027-01-13 am` | When they can't after all. |
 | `needs Ana, Luis: mon to thu, 2027-01-15 am` | When these children need a ride. |
 | `away Ana: 2027-01-12` | When they don't after all. |
 | `closed: 2027-02-15 to 2027-02-19` | When nobody needs one. |
 | `trip 2027-01-04 am Alvarez: Ana, Luis` | A trip that was driven: its driver, and every child in the car. A driver has one such line for each run, so a forgotten rider goes on it too. |
+| `booked 2027-01-14 am Brown: Ben, Mei` | A car that's promised, but not yet driven. It never contradicts another line. |
 
 A time is a weekday, a date or a range of either. Add `am` for just the way to school, or `pm` for
 just the way home.
@@ -65,42 +99,51 @@ ride. That a contradicted trip is refused is only tested.
   less its charges.
 - Each run's cars are paid for exactly, in equal shares, by the families with a child in any of
   them. Nobody is charged for a run that their children missed.
-- The trips that count are the file's, and then just those that the plan proposes. Each run is
-  planned by the standings that the file and the runs before it leave.
+- The trips that count are the file's, and then just the plan's cars, booked or added. Each run is
+  planned by the standings that the file's trips and the runs before it leave.
 - The standings at the end of a plan are those of the file's trips and the plan's together, even
   where a run has both recorded and planned cars.
 
+**Bookings**
+- A booking that stands has a car with its driver, and its remaining children come first in it, in
+  the line's order. No other car counts as booked.
+- Which bookings stand, and who remains in them, follows the rules above for that run alone.
+
 **Drivers**
-- No planned car has more children than seats, or a driver who isn't free, and nobody is given two
-  cars on one run.
-- Those furthest behind drive first. A family drives only if the other chosen cars, together with
-  the free cars of every family further behind, wouldn't seat everyone. So no car is needless, and
-  a family is only passed over for one that's less behind if that one's car is larger.
+- No planned car, booked or added, has more children than seats or a driver who is busy, and nobody
+  is given two cars on one run. An added car is within its `drives` times.
+- Cars are added from those furthest behind. One is added only if the booked cars and the other
+  added ones, together with the free cars of every family further behind, wouldn't seat everyone. So
+  no added car is needless, and a family is only passed over for an added car that's less behind if
+  that car is larger.
 
 **Children**
 - Every child who needs a ride gets exactly one seat or is listed once as having none, and no more
-  are left than if every free car went full.
+  are left than if every booked or free car went full.
 - No other child is seated or listed: not one who didn't ask, is away, is off school or is already
   in a recorded trip on that run.
-- If seats run short, nobody drives another family's child while their own is left. Outside a
-  family's own car, seats go to the drivers' children first, and then to those of the families
-  furthest ahead.
+- If seats run short, booked children keep theirs. Apart from them, nobody drives another family's
+  child while their own is left, and outside a family's own car, seats go to the drivers' children
+  first, and then to those of the families furthest ahead.
 
 ## What's checked as it runs
 Nothing is proved about Python. Its shares are checked on every call, and a missing, unequal or
 misplaced one stops the program. The rules about charges are proved from that check.
 
 ## What's only tested
-- Reading the file, apart from proofs that no child is listed twice, and that no driver has two trips
-  on one run.
+- Reading the file, apart from proofs that no child is listed twice in the carpool or in one booking,
+  and that no driver has two trips on one run.
 - Which runs a weekday, a date or a range covers, and which runs make up a week.
 - That Python's answers are right, and that a right one is accepted.
 - That the command gives the planner the week that you asked for.
-- Who comes first among families that are level, and who sits in which car.
-- The printed reports and the exit codes, and that `--as-trips` reads back as the planned trips.
+- Who comes first among families that are level, the order of a run's cars, and which car a child
+  who isn't booked sits in.
+- The printed reports, including the "Changed" lines, and the exit codes.
+- That `--as-trips` reads back as the planned trips, and that adding the lines of `--as-bookings`,
+  even twice, changes no car, rider or final standing.
 - That following the plans is fair over time. Over a school year, one sample carpool stays within
-  two trips of even, and families that start even, have equal seats, and ride and are free on every
-  run are never more than one drive apart. Others can drift: see [NOTES.md](NOTES.md).
+  two trips of even, and families that start even, have equal seats, book nothing, and ride and are
+  free on every run are never more than one drive apart. Others can drift: see [NOTES.md](NOTES.md).
 
-src/model.tests compares the drivers, the balances and who goes without with a slow model, on
-generated files that have every kind of line.
+src/model.tests compares the drivers, the bookings, the balances and who goes without with a slow
+model, on generated files that have every kind of line.
