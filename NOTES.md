@@ -1,8 +1,9 @@
 # Notes
 
 ## Open questions
-- Of two level families, one whose child is riding drives first. Does a child in another family's
-  booked car count as riding? For now it does, since the ticket makes no exception to that rule.
+- What if the `carried` lines don't add up to zero, as after a slip in copying, or when a family
+  leaves while it's ahead or behind? The ticket doesn't say. For now the file is refused, to keep
+  rule 1, and it's for the organizer to say who takes over a leaving family's standing.
 
 ## Rules that must always hold
 1. Our credits and debts add up to exactly zero.
@@ -19,6 +20,9 @@
 8. Adding a plan's trip lines gives exactly the standings that it foretold.
 9. Adding a plan's booked lines, even twice, changes none of its cars, riders or final standings.
 10. A booking that stands keeps its driver and remaining children, whatever happens on other runs.
+11. A family's standing is exactly what it carried in, plus its drives, less its shares.
+12. Replacing all of a file's trips and carried lines with the standings that they gave changes no
+    plan for a week after the last trip.
 
 ## Other rules
 - `busy`, `away` and `closed` always win over `drives` and `needs`, whatever their order.
@@ -29,6 +33,7 @@
 - There's no limit on a debt, so a family that offers too few runs keeps falling behind.
 - Each planned run counts toward the standings that the next run is chosen by.
 - Of families that are level, one whose child is riding drives first, and then the first in the file.
+  A child in another family's booked car counts as riding.
 - Children ride in their own family's car if it's going and has room. Brothers and sisters are kept
   together where that's easy, but are split up before a seat is left empty.
 - Where several cars would do for a child, it's the one that's listed first in the plan. Larger
@@ -62,9 +67,11 @@
 - A booked car never causes a "Passed over" notice, and its driver isn't named in one for that run.
 - `standings` counts cars in its heading and under Drove, and one share for each run under "Shares
   used". `explain` has a row for each run, with drivers and riders in the order of the trip lines.
+- A carried amount may be zero, as in `0 behind`, which is even. Its numbers may be of any length.
 - A week runs from Monday to Sunday, and "next week" goes by the computer's time zone.
 - Names ignore case, and no two families or two children may share one. A name can't hold a comma,
   a colon or a control character.
 - A family has one car. With no `seats` line, or with 0 seats, it's never asked to drive.
 - Any kind of line break ends a line and its comment, including a lone CR and Unicode's separators.
-- The first mistake in the file stops the command, and is reported with its line.
+- The first mistake in the file stops the command, and is reported with its line. Carried standings
+  that don't add up are reported at the last `carried` line, and only if there's no other mistake.
