@@ -634,3 +634,25 @@ test "a plan can't be printed as both trips and bookings" with scenarios {
   expect result.exit_code == 2 and result.stdout == ""
   expect result.stderr.contains("give --as-trips or --as-bookings, but not both")
 }
+
+const three_families = "family Alvarez: Ana\nfamily Brown: Ben\nfamily Chen: Mei\n"
+
+test "a second carried line for a family is refused, even if it agrees" with scenarios {
+  text = three_families + """
+    carried Alvarez: 2 behind
+    carried Brown: 2 ahead
+    carried Chen: even
+    carried chen: even
+
+    """
+
+  stderr = "carpool: pool:7: Chen already has a carried line\n"
+  expect carpool("standings pool", text) == CommandResult { exit_code: 2, stderr }
+}
+
+test "a carried fraction with a zero denominator is refused" with scenarios {
+  text = three_families + "carried Alvarez: 1/0 behind\ncarried Brown: 1/0 ahead\n"
+  message = `"1/0 behind" isn't a standing like "even", "2 ahead" or "1 1/6 behind"`
+  expect carpool("plan pool --week 2027-01-11", text)
+    == CommandResult { exit_code: 2, stderr: "carpool: pool:4: {message}\n" }
+}

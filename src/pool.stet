@@ -1,12 +1,18 @@
 // What the organizer knows about the carpool.
 import unicode
 import ./calendar { Period, Run, Schedule }
+import ./carried { Carried }
 
 // A family's position in `Pool.families`.
 pub type FamilyId = Size
 
 // `seats` is the room for children, including the family's own. It's none if they have no car.
-pub data Family { name: Text, seats: Size? = none, driving: Schedule = Schedule {} }
+pub data Family {
+  name: Text,
+  seats: Size? = none,
+  driving: Schedule = Schedule {},
+  carried: Carried? = none,
+}
 
 pub data Child { name: Text, family: FamilyId }
 

@@ -3,6 +3,7 @@ import time { Date }
 import unicode
 import ./absences { Absence, Absent, first_contradiction }
 import ./calendar { Leg, Period, Run }
+import ./carried { Carried, parse_standing }
 import ./pool { Child, Family, FamilyId, Passenger, Pool, Trip }
 
 pub data BadLine { number: Int, message: Text }
@@ -20,6 +21,7 @@ table Keyword | example: Str {
   closed      | "closed: 2027-02-15 to 2027-02-19"
   trip        | "trip 2027-01-04 am Alvarez: Ana, Ben"
   booked      | "booked 2027-01-14 am Brown: Ben, Mei"
+  carried     | "carried Alvarez: 1 1/6 behind"
 }
 
 // The Maps give each name's position in the pool, by its `unicode.name_key`.
@@ -154,6 +156,10 @@ fn Reader.read_line(edit self, line: Str, number: Int) {
         @add_booking(run, driver_name, items)
       }
     }
+    :carried => {
+      [standing] = items else fail malformed
+      @set_carried(subject, standing, number)
+    }
   }
 }
 
@@ -226,6 +232,20 @@ fn Reader.set_seats(edit self, name: Str, count: Str) {
   not_a_count = Mistake { message: "\"{count}\" isn't a number of seats" }
   seats = Size.of(count.to_int() else fail not_a_count) else fail not_a_count
   family.seats = seats
+}
+
+fn Reader.set_carried(edit self, name: Str, standing: Str, line_number: Int) {
+  id = @family_id(name)
+  edit family = @pool.families[id]
+  if family.carried is not none {
+    fail Mistake { message: "{family.name} already has a carried line" }
+  }
+
+  amount = parse_standing(standing) else fail Mistake {
+    message: "\"{standing}\" isn't a standing like \"even\", \"2 ahead\" or \"1 1/6 behind\"",
+  }
+
+  family.carried = Carried { amount, line_number }
 }
 
 fn Reader.add_absences(edit self, line_number: Int, who: Absent, times: [Text]) {

@@ -54,8 +54,8 @@ fn complaint(line: Str) -> Text {
 }
 
 test complaint {
-  "car Brown: 3"                       => "a line has to start with one of: family, seats, drives, busy, needs, away, closed, trip, booked"
-  ": Ben"                              => "a line has to start with one of: family, seats, drives, busy, needs, away, closed, trip, booked"
+  "car Brown: 3"                       => "a line has to start with one of: family, seats, drives, busy, needs, away, closed, trip, booked, carried"
+  ": Ben"                              => "a line has to start with one of: family, seats, drives, busy, needs, away, closed, trip, booked, carried"
   "trip 2027-01-05 Brown: Ben"         => `expected a line like "trip 2027-01-04 am Alvarez: Ana, Ben"`
   "family Chen"                        => `expected a line like "family Alvarez: Ana, Luis"`
   "family: Mei"                        => `expected a line like "family Alvarez: Ana, Luis"`
@@ -116,6 +116,23 @@ test "a booking contradicts no other line, whichever comes first" {
   )
 
   expect complaint(each("{booking}\n{other}", "{other}\n{booking}")) == "accepted"
+}
+
+test "a standing is carried in for a family, even one with no car" {
+  pool = parse(sample + "\nCarried BROWN:  1\t1/6  Behind  # from last year")
+  expect pool.families[0].carried is none
+  expect pool.families[1].carried?.amount == parse_standing("7/6 behind")
+}
+
+test "a carried line is refused for its family, its form or its amount" {
+  malformed = `expected a line like "carried Alvarez: 1 1/6 behind"`
+  expect complaint("carried Chen: even\nfamily Chen: Mei") == `no family above is named "Chen"`
+  expect complaint("carried: even") == malformed
+  expect complaint("carried Brown:") == malformed
+  expect complaint("carried Brown 1 ahead") == malformed
+  expect complaint("carried Brown: 1,000 ahead") == malformed
+  expect complaint("carried Brown: 1.5 ahead")
+    == `"1.5 ahead" isn't a standing like "even", "2 ahead" or "1 1/6 behind"`
 }
 
 test "a date that rules out a trip is refused, whichever line comes first" {
@@ -184,11 +201,13 @@ test "a name that's accepted can be given in every kind of line" {
       away {child.name}: tue
       trip 2027-01-04 am {family}: {child.name}
       booked 2027-01-04 am {family}: {child.name}
+      carried {family}: even
       """
   )
 
   expect pool.trips == [Trip { run: january(4, :am), driver: 0, riders: [child] }]
   expect pool.bookings == pool.trips
+  expect pool.families[0].carried is not none
   expect pool.children_to_drive(january(11, :am)) == [child]
     and pool.is_free_to_drive(0, january(11, :am))
   expect pool.children_to_drive(january(12, :am)).is_empty()
