@@ -17,6 +17,7 @@ pub data Entry { trips: List<Trip>, charges: List<Charge> }
 // because `whole` outgrows an Int at 43 families.
 pub type Ledger {
   pub readonly whole: Integer,
+  pub readonly carried: List<Integer>,
   pub readonly balances: List<Integer>,
   pub readonly entries: Map<Run, Entry>,
 }
@@ -34,9 +35,13 @@ pub type Ledger {
   // Each run is paid for exactly, and every family on it pays the same.
   claim every _, entry in @entries { is_split_equally(entry, @whole.value()) }
 
-  // Nothing else moves a balance: it's the trips that the family drove, less its charges.
+  // Nothing else moves a balance: it's what the family carried in, plus the trips that it drove,
+  // less its charges.
+  claim @carried.size == @balances.size
   claim every family, balance in @balances {
-    balance.value() == @entries.values().sum(entry => change_for(family, entry, @whole.value()))
+    balance.value()
+      == @carried[family].value()
+        + @entries.values().sum(entry => change_for(family, entry, @whole.value()))
   }
 
 spec fn sum_of(balances: [Integer]) -> Int { balances.sum(balance => balance.value()) }
@@ -96,14 +101,31 @@ pub proof fn balances_follow_from_trips(ledger: Ledger, trips: [Trip]) {
 
 pub data WrongShares {}
 
+// The carried standings add up to `excess` parts, and not to zero.
+pub data Unbalanced { excess: Integer, whole: Integer }
+
 pub fn Ledger.new(families: [Family]) -> Ledger {
   claim if succeeds {
     result.balances.size == families.size and result.entries.is_empty()
   }
 
-  whole = Shares.common_denominator(families.size)
+  denominators = families.filter_map(family => family.carried?.amount.denominator)
+  whole = Shares.common_denominator(families.size, denominators)
   if whole.sign() <= 0 { fail WrongShares {} }
-  Ledger { whole, balances: List.filled(families.size, Integer.from_int(0)), entries: Map() }
+
+  carried = families.map(family => carried_parts(family, whole) else fail WrongShares {})
+  var excess = Integer.from_int(0)
+  for parts in carried { excess = excess.add(parts) }
+  if not excess.is_zero() { fail Unbalanced { excess, whole } }
+  Ledger { whole, carried, balances: carried, entries: Map() }
+}
+
+// Returns none unless the family carries in a whole number of parts.
+fn carried_parts(family: Family, whole: Integer) -> Integer? {
+  amount = family.carried?.amount else return Integer.from_int(0)
+  division = try whole.mul(amount.numerator).div_rem_floor(amount.denominator)
+  if not division.remainder.is_zero() { return none }
+  division.quotient
 }
 
 fn Ledger.trips_on(self, run: Run) -> [Trip] {

@@ -1,5 +1,6 @@
 import time { Date }
 import ./calendar { Run }
+import ./carried { Carried, parse_standing }
 import ./pool { Child }
 
 fn ledger_for(family_count: u8) -> Ledger {
@@ -127,4 +128,43 @@ test "an answer that skips a trip, or has no parts in a trip, is refused" {
 
   Shares.common_denominator.answer_next(Integer.from_int(0))
   expect ledger_for(3) fails WrongShares {}
+}
+
+fn carrying(standings: [Str]) -> Ledger {
+  Ledger(standings.map(standing => {
+    amount = parse_standing(standing) else panic("that isn't a standing")
+    Family { name: "family", carried: Carried { amount, line_number: 1 } }
+  }))
+}
+
+test "balances start from what was carried in, in parts that any fraction fits" {
+  var ledger = carrying(["1/7 behind", "2/14 ahead", "even"])
+  ledger.record([trip_by(0, [0, 1, 2])])
+  expect ledger.whole.to_int() == 42
+  expect ledger.carried.map(parts => "{parts}") == ["-6", "6", "0"]
+  expect ledger.balances.map(parts => "{parts}") == ["22", "-8", "-14"]
+}
+
+test "carried standings are accepted just if they add up to zero" {
+  sevenths = each(0..=14)
+  thirds = each(0..=6)
+  excess = 3 * sevenths - 7 * thirds
+  _ = carrying(["{sevenths}/7 ahead", "{thirds}/3 behind"]) catch Unbalanced(sum) {
+    expect excess != 0 and sum.excess.mul_int(21) == sum.whole.mul_int(excess)
+    return
+  }
+
+  expect excess == 0
+}
+
+test "a carried fraction stays exact, however long it is" {
+  digits = "9".repeat(6000)
+  ledger = carrying(["1/{digits} ahead", "1/{digits} behind"])
+  expect ledger.balances.map(parts => "{parts}") == ["2", "-2"]
+  expect carrying(["1/{digits}8 ahead", "1/{digits}9 behind"]) fails Unbalanced { .. }
+}
+
+test "a denominator from Python that would round a carried amount is refused" {
+  Shares.common_denominator.answer_next(Integer.from_int(2))
+  expect carrying(["1/7 ahead", "1/7 behind"]) fails WrongShares {}
 }

@@ -5,7 +5,7 @@ import system
 import time { Date }
 import zone
 import ./calendar
-import ./ledger { Ledger, WrongShares }
+import ./ledger { Ledger, Unbalanced, WrongShares }
 import ./plan
 import ./plan_report
 import ./pool { Pool }
@@ -48,10 +48,19 @@ fn read_pool(file: cli.File) -> Pool {
   }
 }
 
-fn ledger_of(pool: Pool) -> Ledger {
+fn ledger_of(pool: Pool, file: cli.File) -> Ledger {
   claim if succeeds { result.holds(pool.trips) }
 
-  var ledger = Ledger(pool.families)
+  var ledger = Ledger(pool.families) catch Unbalanced(sum) {
+    line_number = pool.families.filter_map(family => family.carried?.line_number).max()
+      else panic("nothing was carried in")
+    total = standings.standing(sum.excess, sum.whole)
+    fail Failure {
+      exit_code: bad_input,
+      message: "{file}:{line_number}: the carried standings have to add up to zero, but come to {total}",
+    }
+  }
+
   ledger.record(pool.trips)
   ledger
 }
@@ -71,11 +80,11 @@ fn a_week_from_today() -> Date {
 }
 
 // Returns the exit code.
-fn print_plan(pool: Pool, options: PlanOptions) -> u8 {
+fn print_plan(pool: Pool, file: cli.File, options: PlanOptions) -> u8 {
   proved require pool.lists_each_child_once(), pool.repeats_no_child_in_a_booking()
 
   date = options.week else a_week_from_today()
-  now = ledger_of(pool)
+  now = ledger_of(pool, file)
   var after = copy now
   proposals = plan.propose(pool, edit after, calendar.week_of(date))
   if options.as_trips {
@@ -96,17 +105,17 @@ fn print_plan(pool: Pool, options: PlanOptions) -> u8 {
 // Returns the exit code.
 fn run(command: Command) -> u8 {
   match command {
-    :plan(file, options) => print_plan(read_pool(file), options)
+    :plan(file, options) => print_plan(read_pool(file), file, options)
     :standings(file) => {
       pool = read_pool(file)
-      print(standings.overview(pool, ledger_of(pool)))
+      print(standings.overview(pool, ledger_of(pool, file)))
       0
     }
     :explain(file, name) => {
       pool = read_pool(file)
       family = pool.find_family(name)
         else fail Failure { exit_code: bad_input, message: "no family is named \"{name}\"" }
-      print(standings.statement(pool, ledger_of(pool), family))
+      print(standings.statement(pool, ledger_of(pool, file), family))
       0
     }
   }

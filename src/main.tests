@@ -656,3 +656,52 @@ test "a carried fraction with a zero denominator is refused" with scenarios {
   expect carpool("plan pool --week 2027-01-11", text)
     == CommandResult { exit_code: 2, stderr: "carpool: pool:4: {message}\n" }
 }
+
+test "a plan goes by the standings that were carried in" with scenarios {
+  text = three_families + """
+    seats Alvarez: 3
+    seats Brown: 3
+    seats Chen: 3
+    drives Alvarez: mon to fri
+    drives Brown: mon to fri
+    drives Chen: mon to fri
+    needs Ana, Ben, Mei: mon to thu am
+    carried Alvarez: 1 3/7 ahead
+    carried Brown: even
+    carried Chen: 1 3/7 behind
+    booked 2027-01-12 am Alvarez: Ana, Ben, Mei
+
+    """
+
+  stdout = """
+    Plan for the week of 2027-01-11
+
+    Run                Driver   Standing then  Seats   Riders
+    mon 2027-01-11 am  Chen     1 3/7 behind   3 of 3  Mei, Ana, Ben
+    tue 2027-01-12 am  Alvarez  (booked)       3 of 3  Ana, Ben, Mei
+    wed 2027-01-13 am  Chen     1 2/21 behind  3 of 3  Mei, Ana, Ben
+    thu 2027-01-14 am  Brown    1 behind       3 of 3  Ben, Ana, Mei
+
+    Every child has a ride.
+
+    Family   Standing now  Drives  Standing after
+    Chen     1 3/7 behind  2       16/21 behind
+    Brown    even          1       1/3 behind
+    Alvarez  1 3/7 ahead   1       1 2/21 ahead
+
+    """
+
+  expect carpool("plan pool --week 2027-01-11", text) == CommandResult { stdout }
+}
+
+test "carried standings that don't add up to zero are refused at the last of them" with scenarios {
+  text = three_families + "carried Chen: 1 1/6 behind\ncarried Brown: 1 ahead\nseats Chen: 3\n"
+  stderr = "carpool: pool:5: the carried standings have to add up to zero, but come to 1/6 behind\n"
+  expect carpool(each(any_command), text) == CommandResult { exit_code: 2, stderr }
+}
+
+test "a mistake in a line is reported before the carried standings are added up" with scenarios {
+  text = three_families + "carried Chen: 1 behind\ncarried Browne: 1 ahead\n"
+  stderr = "carpool: pool:5: no family above is named \"Browne\"\n"
+  expect carpool("standings pool", text) == CommandResult { exit_code: 2, stderr }
+}

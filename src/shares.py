@@ -6,8 +6,8 @@ from math import lcm
 from stet import Share
 
 
-def common_denominator(family_count):
-    return lcm(*range(1, family_count + 1))
+def common_denominator(family_count, carried_denominators):
+    return lcm(*range(1, family_count + 1), *carried_denominators)
 
 
 def divide_run(usage):

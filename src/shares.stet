@@ -8,8 +8,10 @@ pub data Usage { car_count: Size, families: List<Size> }
 pub data Share { family: Size, numerator: Int, denominator: Int }
 
 pub port Shares {
-  // Returns a denominator in which any share among this many families can be written.
-  common_denominator(family_count: Size) readonly -> big.Integer
+  // Returns a denominator in which any share among this many families can be written, and so can
+  // the fractions that were carried in.
+  common_denominator(family_count: Size, carried_denominators: [big.Integer]) readonly
+    -> big.Integer
 
   divide(runs: [Usage]) readonly -> List<List<Share>>
 }
