@@ -705,3 +705,113 @@ test "a mistake in a line is reported before the carried standings are added up"
   stderr = "carpool: pool:5: no family above is named \"Browne\"\n"
   expect carpool("standings pool", text) == CommandResult { exit_code: 2, stderr }
 }
+
+const five_families = """
+  family Alvarez: Ana, Luis
+  family Brown: Ben
+  family Chen: Mei
+  family Diallo: Awa, Omar
+  family Evans: Tom
+
+  """
+
+test "a new file has the standings that were carried in" with scenarios {
+  text = five_families + """
+    carried Alvarez: 1 1/6 behind
+    carried Brown: 1 behind
+    carried Chen: 1 1/2 ahead
+    carried Diallo: 1 1/3 ahead
+    carried Evans: 2/3 behind
+
+    """
+
+  stdout = """
+    Standings after 0 trips
+
+    Family   Standing      Carried       Drove  Used  Shares used
+    Alvarez  1 1/6 behind  1 1/6 behind  0      0
+    Brown    1 behind      1 behind      0      0
+    Evans    2/3 behind    2/3 behind    0      0
+    Diallo   1 1/3 ahead   1 1/3 ahead   0      0
+    Chen     1 1/2 ahead   1 1/2 ahead   0      0
+
+    A standing is what a family carried in, plus the trips that it drove, less its shares of the runs that it used.
+
+    """
+
+  expect carpool("standings pool", text) == CommandResult { stdout }
+}
+
+const new_year = five_families + """
+  carried Alvarez: 1/7 behind
+  carried Brown: 7/6 behind
+  trip 2027-01-04 am Alvarez: Ana, Luis, Ben, Mei
+  trip 2027-01-04 pm Brown: Ben, Tom
+  Carried chen: 1 2/4 Ahead
+  carried Diallo: 4/21 behind
+
+  """
+
+test "the standings show what was carried in, wherever its line is" with scenarios {
+  stdout = """
+    Standings after 2 trips
+
+    Family   Standing     Carried       Drove  Used  Shares used
+    Brown    1 behind     1 1/6 behind  1      5/6   1 × 1/2 + 1 × 1/3
+    Evans    1/2 behind   even          0      1/2   1 × 1/2
+    Diallo   4/21 behind  4/21 behind   0      0
+    Alvarez  11/21 ahead  1/7 behind    1      1/3   1 × 1/3
+    Chen     1 1/6 ahead  1 1/2 ahead   0      1/3   1 × 1/3
+
+    A standing is what a family carried in, plus the trips that it drove, less its shares of the runs that it used.
+
+    """
+
+  expect carpool("standings pool", new_year) == CommandResult { stdout }
+}
+
+test "an explanation starts with what was carried in" with scenarios {
+  stdout = """
+    Brown: 1 behind
+
+    Run                Drivers  Your riders  Earned  Used  Standing
+    Carried in                                             1 1/6 behind
+    mon 2027-01-04 am  Alvarez  Ben          0       1/3   1 1/2 behind
+    mon 2027-01-04 pm  Brown    Ben          1       1/2   1 behind
+
+    """
+
+  expect carpool("explain pool Brown", new_year) == CommandResult { stdout }
+}
+
+test "what was carried in is explained even without trips" with scenarios {
+  stdout = """
+    Diallo: 4/21 behind
+
+    Run         Drivers  Your riders  Earned  Used  Standing
+    Carried in                                      4/21 behind
+
+    """
+
+  expect carpool("explain pool Diallo", new_year) == CommandResult { stdout }
+}
+
+test "a family with no carried line has no row for one" with scenarios {
+  stdout = """
+    Evans: 1/2 behind
+
+    Run                Drivers  Your riders  Earned  Used  Standing
+    mon 2027-01-04 pm  Brown    Tom          0       1/2   1/2 behind
+
+    """
+
+  expect carpool("explain pool Evans", new_year) == CommandResult { stdout }
+}
+
+test "a carried line is shown though it's even" with scenarios {
+  text = three_families + "carried Chen: {each("even", "0 behind")}"
+  expect carpool("standings pool", text).stdout.lines()[2]
+    == "Family   Standing  Carried  Drove  Used  Shares used"
+  expect carpool("explain pool Chen", text).stdout.lines()[3]
+    == "Carried in                                      even"
+}

@@ -29,12 +29,24 @@ pub fn furthest_behind_first(ledger: Ledger) -> List<FamilyId> {
 
 pub fn overview(pool: Pool, ledger: Ledger) -> Text {
   var rows: List<List<Text>> = [["Family", "Standing", "Drove", "Used", "Shares used"]]
-  for id in furthest_behind_first(ledger) { rows.push(overview_row(pool, ledger, id)) }
+  shows_carried = pool.families.any(family => family.carried is not none)
+  if shows_carried { rows[0].insert(2, "Carried") }
+  for id in furthest_behind_first(ledger) {
+    var row = overview_row(pool, ledger, id)
+    if shows_carried { row.insert(2, standing(ledger.carried[id], ledger.whole)) }
+    rows.push(row)
+  }
+
+  credits = if shows_carried {
+    "what a family carried in, plus the trips that it drove"
+  } else {
+    "the trips that a family drove"
+  }
 
   trip_count = ledger.entries.map((_, entry) => entry.trips.size).sum()
   "Standings after {trip_count.with_noun("trip", "trips")}\n\n"
     + unicode.format_table(rows, [])
-    + "\nA standing is the trips that a family drove, less its shares of the runs that it used.\n"
+    + "\nA standing is {credits}, less its shares of the runs that it used.\n"
 }
 
 fn overview_row(pool: Pool, ledger: Ledger, id: FamilyId) -> List<Text> {
@@ -61,7 +73,11 @@ fn overview_row(pool: Pool, ledger: Ledger, id: FamilyId) -> List<Text> {
 // Lists each run that a family drove or used, by date, with its standing after each.
 pub fn statement(pool: Pool, ledger: Ledger, id: FamilyId) -> Text {
   var rows: List<List<Text>> = [["Run", "Drivers", "Your riders", "Earned", "Used", "Standing"]]
-  var balance = Integer.from_int(0)
+  var balance = ledger.carried[id]
+  if pool.families[id].carried is not none {
+    rows.push(["Carried in", "", "", "", "", standing(balance, ledger.whole)])
+  }
+
   for run in ledger.entries.keys().sorted_by(each => (each.date, Int(each.leg))) {
     entry = ledger.entries[run]
     earned = ledger.whole.mul_int(entry.drives_by(id))
