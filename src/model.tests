@@ -1,5 +1,4 @@
 // Compares the whole program, from the file's text to the plan, with a slow model of the rules.
-// The model has five families, so it can count in sixtieths of a trip.
 import random
 import time { Date }
 import ./calendar
@@ -8,10 +7,15 @@ import ./plan { Proposal }
 import ./plan_report
 import ./pool { Child, Pool }
 import ./pool_file
+import ./standings
+
+// The model counts in parts that fit any share among five families, and carried sevenths and
+// eighths.
+const parts_per_trip = 840
 
 // A slot is one of the 14 runs of the week of 11 January 2027. A family's or a child's slots are
 // those that are still to be planned.
-data ModelFamily { seats: Int, free_slots: List<Int>, sixtieths: Int = 0 }
+data ModelFamily { seats: Int, free_slots: List<Int>, carried: Int = 0, parts: Int = 0 }
 data ModelChild { name: Text, family: Int, slots: List<Int> }
 data ModelTrip { slot: Int, driver: Int, users: List<Int> }
 data ModelBooking { slot: Int, driver: Int, riders: List<Text> }
@@ -126,13 +130,15 @@ fn World.drive(edit self, slot: Int, driver: Int, riders: [Text]) {
   @trips.push(ModelTrip { slot, driver, users })
 
   for id, edit family in @families {
-    family.sixtieths = 60 * @trips.count(trip => trip.driver == id)
+    family.parts = family.carried + parts_per_trip * @trips.count(trip => trip.driver == id)
   }
 
   for each_slot in Set.of(@trips.map(trip => trip.slot)) {
     cars = @trips.filter(trip => trip.slot == each_slot)
     payers = Set.of(cars.flat_map(trip => trip.users))
-    for payer in payers { @families[payer].sixtieths -= 60 * cars.size / payers.size }
+    for payer in payers {
+      @families[payer].parts -= parts_per_trip * cars.size / payers.size
+    }
   }
 }
 
@@ -203,7 +209,42 @@ fn booked_world(seed: u64) -> World {
   world
 }
 
-fn each_world(seed: u64) -> World { each(random_world(seed), booked_world(seed)) }
+// Writes the line anywhere below the families, and not in lowest terms.
+fn World.carry(edit self, edit rng: random.Rng, id: Int, numerator: Int, denominator: Int) {
+  edit family = @families[id]
+  family.carried = parts_per_trip * numerator / denominator
+  family.parts += family.carried
+
+  size = numerator.abs()
+  amount = if rng.below(2) == 0 { "{size}" } else { "{size / denominator} {size % denominator}" }
+  side = if numerator < 0 { "behind" } else { "ahead" }
+  var lines = @text.lines().map(line => "{line}\n")
+  last_family = lines.find_last_where(line => line.starts_with("family")) else panic("no family")
+  position = lines.size - rng.below(lines.size - last_family)
+  lines.insert(position, "carried F{id}: {amount}/{denominator} {side}\n")
+  @text = lines.join("")
+}
+
+// Some of the families carry standings in, which add up to zero.
+fn carried_world(seed: u64) -> World {
+  var rng = random.new(seed +% 1), ids = [0, 1, 2, 3, 4], sum = 0
+  var world = if rng.below(2) == 0 { random_world(seed) } else { booked_world(seed) }
+  rng.shuffle(edit ids)
+  denominator = 1 + rng.below(8)
+  others = ids[1..].first_items(rng.below(5))
+  for id in others {
+    numerator = rng.below(21) - 10
+    world.carry(edit rng, id, numerator, denominator)
+    sum += numerator
+  }
+
+  world.carry(edit rng, ids[0], -sum, denominator)
+  world
+}
+
+fn each_world(seed: u64) -> World {
+  each(random_world(seed), booked_world(seed), carried_world(seed))
+}
 
 // Call this and the next before the slot's planned cars are driven.
 fn World.heeded_bookings(self, slot: Int) -> List<ModelBooking> {
@@ -235,7 +276,7 @@ fn World.fairest_drivers(self, slot: Int) -> List<Int> {
   booked = @standing_bookings(slot).map(booking => booking.driver)
   queue = [0, 1, 2, 3, 4]
     .filter(id => @families[id].free_slots.has(slot) and not booked.has(id))
-    .sorted_by(id => (@families[id].sixtieths, going.all(child => child.family != id)))
+    .sorted_by(id => (@families[id].parts, going.all(child => child.family != id)))
   wanted = min(going.size, (booked + queue).sum(id => @families[id].seats))
 
   for subset in 0..(1 << queue.size) {
@@ -277,7 +318,7 @@ fn World.first_to_be_seated(self, slot: Int, drivers: [Int]) -> List<Text> {
         1
       }
 
-      (group, -family.sixtieths)
+      (group, -family.parts)
     })
     .map(child => child.name)
 }
@@ -290,8 +331,8 @@ test "a week's plan and its balances agree with the model" (seed: u64) {
 
   expect proposals.size == 14
   for slot, proposal in proposals {
-    expect proposal.balances.map(balance => "{balance}")
-      == world.families.map(family => "{family.sixtieths}")
+    expect proposal.balances.map(balance => balance.mul_int(parts_per_trip))
+      == world.families.map(family => ledger.whole.mul_int(family.parts))
     trips = proposal.trips()
     drivers = world.fairest_drivers(slot)
     expect trips.map(trip => Int(trip.driver)) == drivers
@@ -323,9 +364,9 @@ test "a week's plan and its balances agree with the model" (seed: u64) {
     }
   }
 
-  expect ledger.balances.map(balance => "{balance}")
-    == world.families.map(family => "{family.sixtieths}")
-  expect world.families.sum(family => family.sixtieths) == 0
+  expect ledger.balances.map(balance => balance.mul_int(parts_per_trip))
+    == world.families.map(family => ledger.whole.mul_int(family.parts))
+  expect world.families.sum(family => family.parts) == 0
 }
 
 fn ledger_of(pool: Pool) -> Ledger {
@@ -377,6 +418,26 @@ test "adding a plan's booked lines, even twice, changes no car, rider or standin
   expect again.after.balances == first.after.balances
   expect again.proposals.all(proposal => proposal.seating.cars.all(car => car.booked == car.riders))
   for slot, proposal in again.proposals { expect proposal.trips() == first.proposals[slot].trips() }
+}
+
+fn without_lines(text: Str, starts: [Str]) -> Text {
+  text.lines()
+    .filter(line => not starts.any(start => line.starts_with(start)))
+    .map(line => "{line}\n")
+    .join("")
+}
+
+test "replacing trips and carried lines with their standings changes no later plan" (seed: u64) {
+  not_before = List<Text>.filled_by(14, day => "trip {date_of(day)}")
+  text = without_lines(each_world(seed).text, not_before.map(start => start[..]))
+  before = outcome_of(text)
+  rows = rows_of(standings.overview(before.pool, before.now), "F")
+  copied = rows[1..].map(row => "carried {row[0]}: {row[1]}\n").join("")
+  after = outcome_of(without_lines(text, ["trip", "carried"]) + copied)
+
+  expect after.pool.trips.is_empty()
+  expect after.report() == before.report()
+  expect after.booked_lines() == before.booked_lines()
 }
 
 test "once a week is booked, a change to one run moves nobody on another" (seed: u64) {
@@ -595,4 +656,13 @@ test "the generated bookings meet every kind of change" {
   ] {
     expect reports.any(report => report.contains(sample))
   }
+}
+
+test "the generated standings have every form, and some families have none" {
+  texts = List<Text>.filled_by(40, seed => carried_world(u64(seed)).text)
+  for sample in ["/7 ahead", "/8 behind", ": 1 1/", ": 0/"] {
+    expect texts.any(text => text.contains(sample))
+  }
+
+  expect texts.any(text => not text.contains("carried F0"))
 }

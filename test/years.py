@@ -21,17 +21,28 @@ def printed_standings(lines):
     standings = {}
     for row in carpool("standings", lines).splitlines()[3:-2]:
         family, standing = re.split(" {2,}", row)[:2]
-        *amount, side = standing.split()
-        standings[family] = sum(map(Fraction, amount)) * (-1 if side == "behind" else 1)
+        standings[family] = standing
     return standings
 
 
+def as_fraction(standing):
+    *amount, side = standing.split()
+    return sum(map(Fraction, amount)) * (-1 if side == "behind" else 1)
+
+
+def carried_over(lines):
+    kept = [line for line in lines if not line.startswith(("trip", "carried"))]
+    return kept + [f"carried {family}: {standing}" for family, standing in printed_standings(lines).items()]
+
+
 def checked_standings(lines):
-    """Works the standings out again from the trip lines. A child's name starts with their family's."""
+    """Works the standings out again from the lines. A child's name starts with their family's."""
     expected = Counter()
     cars = Counter()
     users = defaultdict(set)
     for line in lines:
+        if carried := re.fullmatch(r"carried (\w+): (.*)", line):
+            expected[carried[1]] += as_fraction(carried[2])
         if trip := re.fullmatch(r"trip (\S+ [ap]m) (\w+): (.*)", line):
             run, driver, riders = trip.groups()
             expected[driver] += 1
@@ -42,7 +53,7 @@ def checked_standings(lines):
         for family in families:
             expected[family] -= Fraction(cars[run], len(families))
 
-    printed = printed_standings(lines)
+    printed = {family: as_fraction(standing) for family, standing in printed_standings(lines).items()}
     assert printed == dict(expected), (printed, expected)
     assert sum(printed.values()) == 0
     return printed
@@ -93,6 +104,29 @@ def a_year_of_booking_changing_and_recording_keeps_each_promise():
     checked_standings(lines)
 
 
+def a_new_file_each_week_gives_the_same_plans():
+    rng = random.Random(4)
+    lines = []
+    for family in "ABCDE":
+        lines += [
+            f"family {family}: {family}-1",
+            f"seats {family}: {rng.randint(2, 5)}",
+            f"drives {family}: mon to fri",
+            f"needs {family}-1: mon to {rng.choice(['wed', 'thu', 'fri'])}",
+        ]
+
+    lines += ["carried A: 1/7 behind", "carried B: 7/6 behind", "carried C: 1 2/4 ahead", "carried D: 4/21 behind"]
+    fresh = list(lines)
+    for week in range(10):
+        monday = str(date(2027, 1, 4) + timedelta(weeks=week))
+        assert carpool("plan", fresh, "--week", monday) == carpool("plan", lines, "--week", monday)
+        trips = carpool("plan", lines, "--week", monday, "--as-trips").splitlines()
+        lines += trips
+        fresh = carried_over(fresh + trips)
+
+    assert checked_standings(fresh) == checked_standings(lines)
+
+
 def a_large_pool_with_a_long_history_stays_exact():
     rng = random.Random(2)
     families = [f"F{number}" for number in range(60)]
@@ -114,7 +148,9 @@ def a_large_pool_with_a_long_history_stays_exact():
         lines.append(f"booked {when} am {families[day % 60]}: {absent}, {', '.join(riders)}")
 
     checked_standings(lines)
-    assert "Every child has a ride." in carpool("plan", lines, "--week", "2027-01-11")
+    plan = carpool("plan", lines, "--week", "2027-01-11")
+    assert "Every child has a ride." in plan
+    assert carpool("plan", carried_over(lines), "--week", "2027-01-11") == plan
     booked = carpool("plan", lines, "--week", "2027-01-11", "--as-bookings")
     assert carpool("plan", lines + booked.splitlines(), "--week", "2027-01-11", "--as-bookings") == booked
 
@@ -124,4 +160,5 @@ def a_large_pool_with_a_long_history_stays_exact():
 
 following_the_plan_keeps_a_year_fair()
 a_year_of_booking_changing_and_recording_keeps_each_promise()
+a_new_file_each_week_gives_the_same_plans()
 a_large_pool_with_a_long_history_stays_exact()
