@@ -34,11 +34,17 @@ pub spec fn gain_from(family: FamilyId, cars: [Trip], whole: Int) -> Int {
   earned_by(family, cars, whole) - owed_by(family, cars, whole)
 }
 
-pub spec fn are_standings_after(balances: [Integer], trips: [Trip], whole: Int) -> Bool {
-  every family: FamilyId {
+pub spec fn are_standings_after(
+  balances: [Integer],
+  carried: [Integer],
+  trips: [Trip],
+  whole: Int,
+) -> Bool {
+  carried.size == balances.size and every family: FamilyId {
     if family < balances.size {
       balances[family].value()
-        == runs_in(trips).sum(run => gain_from(family, cars_on(run, trips), whole))
+        == carried[family].value()
+          + runs_in(trips).sum(run => gain_from(family, cars_on(run, trips), whole))
     }
   }
 }

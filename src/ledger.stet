@@ -67,10 +67,21 @@ pub spec fn Ledger.holds(self, trips: [Trip]) -> Bool {
   every run: Run { @trips_on(run) == cars_on(run, trips) }
 }
 
+// Each family starts from just the fraction on its carried line, or even if it has none.
+pub spec fn Ledger.starts_from(self, families: [Family]) -> Bool {
+  @carried.size == families.size
+    and every id, family in families { carries_in(family, @carried[id].value(), @whole.value()) }
+}
+
+spec fn carries_in(family: Family, parts: Int, whole: Int) -> Bool {
+  line = family.carried else return parts == 0
+  parts * line.amount.denominator.value() == whole * line.amount.numerator.value()
+}
+
 // It makes no difference whether a run's cars were recorded together or one after another.
 pub proof fn balances_follow_from_trips(ledger: Ledger, trips: [Trip]) {
   require ledger.holds(trips)
-  claim are_standings_after(ledger.balances, trips, ledger.whole.value())
+  claim are_standings_after(ledger.balances, ledger.carried, trips, ledger.whole.value())
 
   // The ledger has the same runs as the trips, perhaps in another order, and each adds as much.
   spec whole = ledger.whole.value()
@@ -104,24 +115,36 @@ pub data WrongShares {}
 // The carried standings add up to `excess` parts, and not to zero.
 pub data Unbalanced { excess: Integer, whole: Integer }
 
+// Fails unless the carried standings add up to zero, since no trip could make up the difference.
 pub fn Ledger.new(families: [Family]) -> Ledger {
   claim if succeeds {
     result.balances.size == families.size and result.entries.is_empty()
   }
+
+  claim if succeeds { result.starts_from(families) }
 
   denominators = families.filter_map(family => family.carried?.amount.denominator)
   whole = Shares.common_denominator(families.size, denominators)
   if whole.sign() <= 0 { fail WrongShares {} }
 
   carried = families.map(family => carried_parts(family, whole) else fail WrongShares {})
-  var excess = Integer.from_int(0)
-  for parts in carried { excess = excess.add(parts) }
+  excess = added_up(carried)
   if not excess.is_zero() { fail Unbalanced { excess, whole } }
   Ledger { whole, carried, balances: carried, entries: Map() }
 }
 
+fn added_up(amounts: [Integer]) -> Integer {
+  claim result.value() == sum_of(amounts)
+
+  var sum = Integer.from_int(0)
+  for amount in amounts { sum = sum.add(amount) }
+  sum
+}
+
 // Returns none unless the family carries in a whole number of parts.
 fn carried_parts(family: Family, whole: Integer) -> Integer? {
+  claim if result is some(parts) { carries_in(family, parts.value(), whole.value()) }
+
   amount = family.carried?.amount else return Integer.from_int(0)
   division = try whole.mul(amount.numerator).div_rem_floor(amount.denominator)
   if not division.remainder.is_zero() { return none }
@@ -143,6 +166,7 @@ pub fn Ledger.record(edit self, trips: [Trip]) {
   }
 
   claim @whole == old @whole and @balances.size == (old @balances).size
+  claim @carried == old @carried
 
   runs = trips.group_by(trip => trip.run).into_list()
   divisions = Shares.divide(runs.map(((run, added)) => usage_of(@trips_on(run), added)))
@@ -194,6 +218,7 @@ fn Ledger.post(edit self, run: Run, take added: List<Trip>, take charges: List<C
   }
 
   claim @whole == old @whole and @balances.size == (old @balances).size
+  claim @carried == old @carried
 
   if not is_fair(charges, usage_of(@trips_on(run), added), @whole) { fail WrongShares {} }
 

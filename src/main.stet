@@ -50,6 +50,7 @@ fn read_pool(file: cli.File) -> Pool {
 
 fn ledger_of(pool: Pool, file: cli.File) -> Ledger {
   claim if succeeds { result.holds(pool.trips) }
+  claim if succeeds { result.starts_from(pool.families) }
 
   var ledger = Ledger(pool.families) catch Unbalanced(sum) {
     line_number = pool.families.filter_map(family => family.carried?.line_number).max()

@@ -169,12 +169,16 @@ pub fn propose(pool: Pool, edit ledger: Ledger, runs: [Run]) -> List<Proposal> {
   // The ledger keeps the file's trips, and gains just the ones that are proposed.
   claim if succeeds { ledger.holds(trips_after(pool, result)) }
 
-  // Each run is planned by the standings that the file's trips and the runs before it leave.
+  // Planning doesn't change what was carried in.
+  claim ledger.carried == (old ledger).carried and ledger.whole == (old ledger).whole
+
+  // Each run is planned by what was carried in, the file's trips and the runs before it.
   claim if succeeds {
     every index, proposal in result {
       proposal.balances.size == ledger.balances.size
         and are_standings_after(
           proposal.balances,
+          ledger.carried,
           trips_after(pool, result[..index]),
           ledger.whole.value(),
         )
@@ -183,7 +187,12 @@ pub fn propose(pool: Pool, edit ledger: Ledger, runs: [Run]) -> List<Proposal> {
 
   // The standings at the end are the ones that the file will have once the plan is added to it.
   claim if succeeds {
-    are_standings_after(ledger.balances, trips_after(pool, result), ledger.whole.value())
+    are_standings_after(
+      ledger.balances,
+      ledger.carried,
+      trips_after(pool, result),
+      ledger.whole.value(),
+    )
   }
 
   var proposals = List<Proposal>()
