@@ -59,10 +59,31 @@ for the seats. It's cancelled if no child is left, or if a `busy` line covers th
 car goes, even out of turn or outside its `drives` times, and its children keep their seats. Other
 children get its spare seats before a car is added.
 
-**3. Record.** Once the week is over, add its trips, and correct any that went differently. Only
-trips count in `standings` and `explain`. The bookings can stay in the file.
+**3. Record.** Once the week is over, add its trips, and correct any that went differently. Bookings
+don't count in `standings` and `explain`, and can stay in the file.
 
     out/carpool plan pool.txt --week 2027-01-11 --as-trips >> pool.txt
+
+## Starting a new year
+Record the old year's last trips, and then print its standings:
+
+    out/carpool standings pool.txt
+
+Start a new file with the `family` lines, and whatever still applies of the cars and needs. Leave out
+every `trip`, `booked` and `carried` line. Then copy in the Standing column, below the families:
+
+    carried Alvarez: 1 1/6 behind
+    carried Brown: 1 behind
+    carried Evans: 2/3 behind
+    carried Diallo: 1 1/3 ahead
+    carried Chen: 1 1/2 ahead
+
+The new file has the same standings, so the turns go on where they left off. `standings` now has a
+Carried column, and `explain` starts with a "Carried in" row for each family that has such a line.
+
+The carried standings have to add up to zero, or every command refuses the file and says how far off
+they are. So if a family leaves while it's ahead or behind, keep just its `family` and `carried`
+lines, or agree on who takes its standing over.
 
 ## The file
 [example.txt](example.txt) has five families. A `#` starts a comment.
@@ -78,6 +99,7 @@ trips count in `standings` and `explain`. The bookings can stay in the file.
 | `closed: 2027-02-15 to 2027-02-19` | When nobody needs one. |
 | `trip 2027-01-04 am Alvarez: Ana, Luis` | A trip that was driven: its driver, and every child in the car. A driver has one such line for each run, so a forgotten rider goes on it too. |
 | `booked 2027-01-14 am Brown: Ben, Mei` | A car that's promised, but not yet driven. It never contradicts another line. |
+| `carried Alvarez: 1 1/6 behind` | The standing that a family starts from: `even`, or a whole number, a fraction or both, and then `ahead` or `behind`. A family has at most one such line, and starts even without it. |
 
 A time is a weekday, a date or a range of either. Add `am` for just the way to school, or `pm` for
 just the way home.
@@ -95,14 +117,14 @@ They take each `trip` line at its word: a child who is listed there is charged a
 ride. That a contradicted trip is refused is only tested.
 
 **Standings**
-- The families' credits and debts add up to exactly zero. Each is the trips that the family drove,
-  less its charges.
+- The families' credits and debts add up to exactly zero. Each is exactly what the family carried
+  in, plus the trips that it drove, less its charges. With no `carried` line, it starts even.
 - Each run's cars are paid for exactly, in equal shares, by the families with a child in any of
   them. Nobody is charged for a run that their children missed.
 - The trips that count are the file's, and then just the plan's cars, booked or added. Each run is
-  planned by the standings that the file's trips and the runs before it leave.
-- The standings at the end of a plan are those of the file's trips and the plan's together, even
-  where a run has both recorded and planned cars.
+  planned by the standings that come of what was carried in, the file's trips and the runs before it.
+- The standings at the end of a plan come of what was carried in, and the file's trips and the
+  plan's together, even where a run has both recorded and planned cars.
 
 **Bookings**
 - A booking that stands has a car with its driver, and its remaining children come first in it, in
@@ -130,11 +152,17 @@ ride. That a contradicted trip is refused is only tested.
 Nothing is proved about Python. Its shares are checked on every call, and a missing, unequal or
 misplaced one stops the program. The rules about charges are proved from that check.
 
+Every command also checks that Python's common denominator fits each carried fraction exactly, and
+that the carried standings add up to zero. The rules about standings are proved from those checks.
+
 ## What's only tested
 - Reading the file, apart from proofs that no child is listed twice in the carpool or in one booking,
   and that no driver has two trips on one run.
 - Which runs a weekday, a date or a range covers, and which runs make up a week.
 - That Python's answers are right, and that a right one is accepted.
+- That carried standings which add up to zero are accepted.
+- That replacing a file's trips and carried lines with the standings that they gave changes no plan
+  for a week after the last trip.
 - That the command gives the planner the week that you asked for.
 - Who comes first among families that are level, the order of a run's cars, and which car a child
   who isn't booked sits in.
