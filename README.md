@@ -110,43 +110,45 @@ that you can correct the one that's wrong. Weekdays, as in `away Ben: mon`, may 
 they never contradict a trip. A trip on such a day is charged and counted on like any other.
 
 ## What's proved
-These hold for the carpool as it was read from the file, whenever the program reaches an answer. The
-proofs stop at the balances and the plan, before they're printed.
+These rules hold whenever the program gives an answer. They all have two limits:
+- They start from the file as it was read, and stop before anything is printed. Reading it, working
+  out which runs a time such as `mon to wed pm` covers, and printing are only tested.
+- They take each `trip` line at its word. It counts even if it's dated in the future or has more
+  children than seats, and each child in it is charged and counts as having a ride.
 
-They take each `trip` line at its word: a child who is listed there is charged and counts as having a
-ride. That a contradicted trip is refused is only tested.
-
-**Standings**
-- The families' credits and debts add up to exactly zero. Each is exactly what the family carried
-  in, plus the trips that it drove, less its charges. With no `carried` line, it starts even.
+**Standings**, which rest on the checks in the next section
+- A family's standing is exactly what it carried in, plus the trips that it drove, less its shares.
+  With no `carried` line, it starts even.
+- The standings add up to exactly zero.
 - Each run's cars are paid for exactly, in equal shares, by the families with a child in any of
   them. Nobody is charged for a run that their children missed.
-- The trips that count are the file's, and then just the plan's cars, booked or added. Each run is
-  planned by the standings that come of what was carried in, the file's trips and the runs before it.
-- The standings at the end of a plan come of what was carried in, and the file's trips and the
-  plan's together, even where a run has both recorded and planned cars.
+- A plan starts from the standings after all of the file's trips. Each run's cars, booked or added,
+  are counted before the next run is planned, and nothing else moves a standing.
+- A plan's final standings are those of the file's trips and the plan's together, even where a run
+  has both recorded and planned cars.
 
 **Bookings**
-- A booking that stands has a car with its driver, and its remaining children come first in it, in
-  the line's order. No other car counts as booked.
-- Which bookings stand, and who remains in them, follows the rules above for that run alone.
+- A booking is replaced, loses children or is cancelled just as "The week's routine" says, and is
+  ignored if its driver has a recorded trip on that run. No other run has a say in that.
+- Any other booking goes, with its driver. Its remaining children come first, in the line's order.
+  No other car counts as booked.
 
 **Drivers**
-- No planned car, booked or added, has more children than seats or a driver who is busy, and nobody
-  is given two cars on one run. An added car is within its `drives` times.
-- Cars are added from those furthest behind. One is added only if the booked cars and the other
-  added ones, together with the free cars of every family further behind, wouldn't seat everyone. So
-  no added car is needless, and a family is only passed over for an added car that's less behind if
-  that car is larger.
+- No booked or added car has more children than seats, or a driver who is busy. Nobody is given two
+  cars on one run. An added car is within its `drives` times.
+- Cars are added from those furthest behind. If a free car stays home while that of a family less
+  far behind is added, the added car is larger.
+- No added car is needless. Without it, the seats would run short, even if every free family that's
+  further behind drove too.
 
 **Children**
-- Every child who needs a ride gets exactly one seat or is listed once as having none, and no more
-  are left than if every booked or free car went full.
+- Every child who needs a ride gets exactly one seat, or is listed once as having none.
 - No other child is seated or listed: not one who didn't ask, is away, is off school or is already
   in a recorded trip on that run.
-- If seats run short, booked children keep theirs. Apart from them, nobody drives another family's
-  child while their own is left, and outside a family's own car, seats go to the drivers' children
-  first, and then to those of the families furthest ahead.
+- A child is left only if every booked or free car goes full. Spare seats in a recorded trip aren't
+  used.
+- If seats run short, booked children keep theirs. Each car's other seats go first to its driver's
+  own children, then to the other drivers' children, and then to the families furthest ahead.
 
 ## What's checked as it runs
 Nothing is proved about Python. Its shares are checked on every call, and a missing, unequal or
@@ -156,14 +158,15 @@ Every command also checks that Python's common denominator fits each carried fra
 that the carried standings add up to zero. The rules about standings are proved from those checks.
 
 ## What's only tested
-- Reading the file, apart from proofs that no child is listed twice in the carpool or in one booking,
-  and that no driver has two trips on one run.
+- Reading the file, including the carried amounts. It's proved only that no family or booking lists
+  a child twice, and that no driver has two trips on one run.
+- That a file is refused if a line contradicts a trip, or a child is in two trips on one run.
 - Which runs a weekday, a date or a range covers, and which runs make up a week.
 - That Python's answers are right, and that a right one is accepted.
 - That carried standings which add up to zero are accepted.
 - That replacing a file's trips and carried lines with the standings that they gave changes no plan
   for a week after the last trip.
-- That the command gives the planner the week that you asked for.
+- That the command gives the planner the week that you asked for, and the carried standings.
 - Who comes first among families that are level, the order of a run's cars, and which car a child
   who isn't booked sits in.
 - The printed reports, including the "Changed" lines, and the exit codes.
