@@ -41,3 +41,53 @@ are added to example.txt, and plans are for the week of 2027-01-11.
    then refuses it, as the carried standings don't add up. This is NOTES.md's open question.
 9. **A file that's cut off after a name is read as whole.** Without its last six bytes, example.txt
    loses Tom from a trip, and Evans is 1/3 behind instead of 2/3.
+
+## 2027-01-07, at 6fb63b8 (a second look at the same code)
+**No bug found.**
+
+### What I tried, on the released program
+- 5,000 damaged copies of example.txt, with lines dropped, doubled, moved, mistyped or contradicted,
+  and three kinds of line break, against a separate checker in Python. They agreed on which files are
+  refused, on the first mistake's line, and on the line that it contradicts.
+- 200 booked weeks, each changed and booked again ten times, with changes undone and seats altered,
+  and then recorded in two parts. No car was overfilled, no other day moved, each booking that
+  changed was listed unless it was a swap, and the standings came out as foretold.
+- The release moved, linked, on the PATH, with no environment, beside another fractions.py, and run
+  20 times at once. If its Python is killed, it prints no report, says why, and exits with 101, which
+  README.md doesn't list.
+- Odd options and seat counts, a leap day, and a week across New Year.
+- Trips, bookings and absences together: 5 families for 13 years, 50 for 5, and 300 for one (each
+  under 3 s).
+
+### For the owner to decide
+These are in addition to the nine above, and break no written rule either. Lines are added to
+example.txt, and plans are for the week of 2027-01-11, unless a case says otherwise.
+
+10. **A child can be taken to school and not brought home.** In a file with three one-child families
+    A, B and C, `seats A: 2`, `drives A: mon` and `needs a, b, c: mon`, the morning's share puts B
+    behind C. So b rides to school and has no ride home, while c has no ride to school and gets the
+    seat home. Both are named.
+11. **Recording plans the week again, so it can charge for rides that never happened.** This is so
+    even with the right `--week`, on a booked week that's recorded once.
+    - Mei misses Monday, so enter `trip 2027-01-11 am Alvarez: Ana, Luis, Ben`. With no `away` line,
+      `--as-trips` then prints `trip 2027-01-11 am Brown: Mei`, which credits Brown and charges Chen.
+    - Add `needs Ben: mon to fri pm` for the coming week, and then record the last one. Ben is in four
+      afternoon trips, and two of them are new drives for Brown.
+12. **The "Changed" lines don't name everyone to call.** Only the table shows these two drivers.
+    - Book, and add `busy Alvarez: 2027-01-11 am`. A line says that Alvarez's booking is cancelled,
+      but none says that Chen now drives four children.
+    - Book, add `away Tom: 2027-01-11`, tell Evans that the booking is cancelled, and book again. If
+      that `away` line is deleted, Evans is `(booked)` again without notice, and may not come for Tom.
+13. **A date in the wrong year does nothing, without warning.** With `busy Alvarez: 2026-01-11`,
+    Alvarez still drives on Monday. With `needs Ben: 2026-01-19 pm`, the plan for the week of
+    2027-01-18 leaves Ben out on Tuesday afternoon, and says "Every child has a ride."
+14. **Two children can be read as one, and share a seat.** In a file with `family Alvarez: Ana and
+    Luis` and `needs Ana and Luis, Ben: mon am`, all three go in two seats, shown as "2 of 2". A
+    full-width comma, as in `Ana，Luis`, does the same.
+15. **`am` or `pm` after a range applies to each of its days.** `away Ana: 2027-01-11 to 2027-01-13
+    am` reads like "until Wednesday noon", but Ana is seated on Monday and Tuesday afternoon.
+16. **Next week's plan ignores this week's bookings.** Book the week, and plan that of 2027-01-18
+    before recording it. Alvarez starts 1 1/6 behind, and not 3/4, as if its four booked drives
+    weren't happening. README.md's routine records a week only once it's over.
+17. **A child in a recorded car doesn't count as riding,** though one in a booked car does. If A and B
+    are level, and only A's child is on the run, in a recorded car, B drives if it's first in the file.
