@@ -1,12 +1,11 @@
 # Notes
 
 ## Open questions
-- What if the `carried` lines don't add up to zero, as after a slip in copying, or when a family
-  leaves while it's ahead or behind? The ticket doesn't say. For now the file is refused, to keep
-  rule 1, and it's for the organizer to say who takes over a leaving family's standing.
+None.
 
 ## Rules that must always hold
-1. Our credits and debts add up to exactly zero.
+1. Our credits and debts add up to exactly zero, so a file whose carried standings don't is refused.
+   A family that leaves keeps its `family` and `carried` lines, or hands its standing over.
 2. The families with a child on a run pay equally for all of its cars, and no other family pays.
 3. No car is given more children than it has seats.
 4. Nobody drives when they're busy, or drives two cars at once. Only a booking can have a family
