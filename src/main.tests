@@ -815,3 +815,55 @@ test "a carried line is shown though it's even" with scenarios {
   expect carpool("explain pool Chen", text).stdout.lines()[3]
     == "Carried in                                      even"
 }
+
+const unbooked_monday = """
+  family Alvarez: Ana, Luis
+  family Brown: Ben
+  family Chen: Mei
+  seats Alvarez: 4
+  seats Brown: 3
+  seats Chen: 3
+  drives Alvarez: mon to tue
+  drives Brown: mon to tue
+  drives Chen: mon to tue
+  needs Ana, Mei: mon
+  needs Luis, Ben: mon am
+
+  """
+
+const booked_monday = unbooked_monday + """
+  booked 2027-01-11 am Alvarez: Ana, Luis, Ben, Mei
+  booked 2027-01-11 pm Chen: Mei, Ana
+
+  """
+
+fn record(text: Str) -> CommandResult { carpool("plan pool --week 2027-01-11 --as-trips", text) }
+
+fn refusal_of(rides: [Text]) -> CommandResult {
+  stderr = "carpool: the week can't be recorded, as these rides weren't booked:\n"
+    + rides.map(ride => "  {ride}\n").join("")
+    + "Add an away line if they didn't ride, or book again if they did.\n"
+  CommandResult { exit_code: 2, stderr }
+}
+
+test "a child who missed a booked ride isn't recorded in another car" with scenarios {
+  expect record(booked_monday + "trip 2027-01-11 am Alvarez: Ana, Luis, Ben\n")
+    == refusal_of(["mon 2027-01-11 am: Mei with Brown"])
+}
+
+test "a new needs line doesn't put a child in a booked week's trips" with scenarios {
+  expect record(booked_monday + "needs Ben: mon pm\n")
+    == refusal_of(["mon 2027-01-11 pm: Ben with Chen"])
+}
+
+test "a week is recorded as planned if only those around it are booked" with scenarios {
+  text = unbooked_monday + "booked 2027-01-10 pm Brown: Ben\nbooked 2027-01-18 am Brown: Ben\n"
+  stdout = """
+    # The week of 2027-01-11.
+    trip 2027-01-11 am Alvarez: Ana, Luis, Ben, Mei
+    trip 2027-01-11 pm Chen: Mei, Ana
+
+    """
+
+  expect record(text) == CommandResult { stdout }
+}
