@@ -15,7 +15,7 @@ const history = """
   """
 
 // Runs one command on a machine where the file named pool holds `text`.
-fn carpool(arguments: Str, text: Str) -> CommandResult {
+pub fn carpool(arguments: Str, text: Str) -> CommandResult {
   var result = CommandResult {}
   scenarios.run(main, autostart: false, files: [("pool", text)], () => {
     result = run_command(arguments)
@@ -837,9 +837,9 @@ const booked_monday = unbooked_monday + """
 
   """
 
-fn record(text: Str) -> CommandResult { carpool("plan pool --week 2027-01-11 --as-trips", text) }
+pub fn record(text: Str) -> CommandResult { carpool("plan pool --week 2027-01-11 --as-trips", text) }
 
-fn refusal_of(rides: [Text]) -> CommandResult {
+pub fn refusal_of(rides: [Text]) -> CommandResult {
   stderr = "carpool: the week can't be recorded, as these rides weren't booked:\n"
     + rides.map(ride => "  {ride}\n").join("")
     + "Add an away line if they didn't ride, or book again if they did.\n"

@@ -1,11 +1,13 @@
 // Compares the whole program, from the file's text to the plan, with a slow model of the rules.
 import random
 import time { Date }
+import server/scenarios
 import ./calendar
 import ./ledger { Ledger }
+import ./main { carpool, record, refusal_of }
 import ./plan { Proposal }
 import ./plan_report
-import ./pool { Child, Pool }
+import ./pool { Child, Pool, Trip }
 import ./pool_file
 import ./standings
 
@@ -45,6 +47,10 @@ const three_weeks_of_slots = List<Int>.filled_by(42, index => index - 14)
 
 // Day 0 is the planned week's Monday.
 fn date_of(day: Int) -> Text { "2027-01-{(11 + day).zero_pad(2)}" }
+
+fn name_of(slot: Int) -> Text {
+  "{day_names[slot / 2]} {date_of(slot / 2)} {leg_names[slot % 2]}"
+}
 
 // Draws a day or a range of days, one way or both. Dates may lie outside the planned week.
 fn random_period(edit rng: random.Rng, max_days: Int) -> Times {
@@ -420,6 +426,61 @@ test "adding a plan's booked lines, even twice, changes no car, rider or standin
   for slot, proposal in again.proposals { expect proposal.trips() == first.proposals[slot].trips() }
 }
 
+// Lists the riders in a planned car whom its driver's booking doesn't have.
+fn World.unbooked_riders(self, slot: Int, trip: Trip) -> List<Text> {
+  booked = @heeded_bookings(slot)
+    .filter(booking => booking.driver == trip.driver)
+    .flat_map(booking => booking.riders)
+  trip.riders.map(child => child.name).filter(name => not booked.has(name))
+}
+
+fn World.is_booked(self) -> Bool { @bookings.any(booking => all_slots.has(booking.slot)) }
+
+// Books the plan, but may leave a few of its riders out.
+fn nearly_booked_world(seed: u64) -> World {
+  var world = random_world(seed), rng = random.new(~seed)
+  proposals = outcome_of(world.text).proposals
+  for slot, proposal in proposals {
+    for trip in proposal.trips() {
+      riders = trip.riders.map(child => child.name).filter(_ => rng.below(40) > 0)
+      if not riders.is_empty() { world.book(slot, trip.driver, riders) }
+    }
+  }
+
+  world
+}
+
+test "a booked week is recorded unless a ride wasn't booked, and each such ride is named" (
+  seed: u64,
+) with scenarios {
+  world = each(random_world(seed), booked_world(seed), nearly_booked_world(seed))
+  Outcome { pool, proposals, .. } = outcome_of(world.text)
+  var unbooked = List<Text>()
+  for slot, proposal in proposals {
+    for trip in proposal.trips() {
+      riders = world.unbooked_riders(slot, trip).join(", ")
+      if riders != "" {
+        unbooked.push("{name_of(slot)}: {riders} with F{trip.driver}")
+      }
+    }
+  }
+
+  result = record(world.text)
+  if world.is_booked() and not unbooked.is_empty() {
+    expect result == refusal_of(unbooked)
+  } else {
+    expect result.stdout == plan_report.file_lines(pool, monday, proposals, :trip)
+  }
+}
+
+test "straight after booking, a week is recorded as it was booked" (seed: u64) with scenarios {
+  text = each_world(seed).text
+  booking = carpool("plan pool --week {monday} --as-bookings", text)
+  recording = record(text + booking.stdout)
+  expect recording.exit_code == booking.exit_code
+  expect recording.stdout == booking.stdout.replace("\nbooked ", "\ntrip ")
+}
+
 fn without_lines(text: Str, starts: [Str]) -> Text {
   text.lines()
     .filter(line => not starts.any(start => line.starts_with(start)))
@@ -466,7 +527,7 @@ test "the report lists just the changes to the bookings, by run and then by line
   report = outcome.report()
   var expected = List<Text>()
   for slot, proposal in outcome.proposals {
-    when = "{day_names[slot / 2]} {date_of(slot / 2)} {leg_names[slot % 2]}"
+    when = name_of(slot)
     standing = world.standing_bookings(slot)
     expect rows_of(report, when).filter(row => row.has("(booked)")).map(row => row[1])
       == standing.map(booking => "F{booking.driver}")
@@ -618,7 +679,7 @@ test "the reports show each car, and name each child who has no ride" (seed: u64
   lines = plan_report.file_lines(pool, monday, proposals, :trip)
 
   for slot, proposal in proposals {
-    when = "{day_names[slot / 2]} {date_of(slot / 2)} {leg_names[slot % 2]}"
+    when = name_of(slot)
     stranded = proposal.seating.stranded.map(child => child.name).join(", ")
     var expected = (pool.trips + proposal.trips())
       .filter(trip => trip.run == proposal.run)

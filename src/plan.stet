@@ -1,6 +1,6 @@
 // Proposes drivers for a list of runs.
 import big { Integer }
-import ./bookings { are_honored, can_go }
+import ./bookings { are_honored, can_go, is_booked_with }
 import ./calendar { Run }
 import ./drivers { Offer, balance_of, cars_of, is_turn_of, replaces_only_smaller, seats_in }
 import ./fair_share { are_standings_after }
@@ -30,6 +30,16 @@ spec fn trips_in(proposal: Proposal) -> [Trip] {
 
 spec fn trips_after(pool: Pool, proposals: [Proposal]) -> [Trip] {
   pool.trips + proposals.flat_map(proposal => trips_in(proposal))
+}
+
+// If any booked line is for one of these runs, every rider was booked in the car that they're in.
+pub spec fn may_be_recorded(pool: Pool, week: [Proposal]) -> Bool {
+  (every line in pool.bookings { every proposal in week { proposal.run != line.run } })
+    or every proposal in week {
+      every car in proposal.seating.cars {
+        every child in car.riders { is_booked_with(pool, proposal.run, car.offer.driver, child) }
+      }
+    }
 }
 
 // Each car's family is free, or has booked it and isn't busy. It goes once, and holds no more than

@@ -129,6 +129,9 @@ pub type LineKind = trip | booked
 
 // Writes the plan as lines for the organizer's file.
 pub fn file_lines(pool: Pool, monday: Date, proposals: [Proposal], kind: LineKind) -> Text {
+  // Recording a booked week never puts a child in a car that they weren't booked in.
+  proved require kind != :trip or plan.may_be_recorded(pool, proposals)
+
   // Starting with a comment makes it safe to append this to a file whose last line has no newline.
   var text = "# The week of {monday}.\n"
   for proposal in proposals {
