@@ -22,6 +22,9 @@ None.
 11. A family's standing is exactly what it carried in, plus its drives, less its shares.
 12. Replacing all of a file's trips and carried lines with the standings that they gave changes no
     plan for a week after the last trip.
+13. Recording a booked week never puts a child in a car that they weren't booked in. It's refused
+    instead, but always goes through straight after booking again. A week is booked if any `booked`
+    line is dated in it, even a cancelled or ignored one.
 
 ## Other rules
 - `busy`, `away` and `closed` always win over `drives` and `needs`, whatever their order.

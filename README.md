@@ -30,7 +30,8 @@ The program never changes your file. `--as-bookings` prints the plan as `booked`
 add, and `--as-trips` prints it as `trip` lines. Give only one of them.
 
 It exits with 1 if a plan leaves a child without a ride, with 2 for a mistake in the file or the
-command, and with 3 if the output couldn't be written or Python's answer was wrong.
+command or a week that can't be recorded, and with 3 if the output couldn't be written or Python's
+answer was wrong.
 
 ## The week's routine
 These commands use a copy of example.txt named pool.txt.
@@ -63,6 +64,15 @@ children get its spare seats before a car is added.
 don't count in `standings` and `explain`, and can stay in the file.
 
     out/carpool plan pool.txt --week 2027-01-11 --as-trips >> pool.txt
+
+A week with any `booked` line in it, even a cancelled or ignored one, is a *booked week*. Recording
+one is refused if a trip would have a child who isn't booked in that car:
+
+    carpool: the week can't be recorded, as these rides weren't booked:
+      mon 2027-01-11 am: Mei with Brown
+    Add an away line if they didn't ride, or book again if they did.
+
+Any other week is recorded as it's planned.
 
 ## Starting a new year
 Record the old year's last trips, and then print its standings:
@@ -132,6 +142,8 @@ These rules hold whenever the program gives an answer. They all have two limits:
   ignored if its driver has a recorded trip on that run. No other run has a say in that.
 - Any other booking goes, with its driver. Its remaining children come first, in the line's order.
   No other car counts as booked.
+- Recording a booked week never puts a child in a car that they weren't booked in. That's checked on
+  every call, and it's proved that no plan is turned into trip lines without passing the check.
 
 **Drivers**
 - No booked or added car has more children than seats, or a driver who is busy. Nobody is given two
@@ -172,6 +184,8 @@ that the carried standings add up to zero. The rules about standings are proved 
 - The printed reports, including the "Changed" lines, and the exit codes.
 - That `--as-trips` reads back as the planned trips, and that adding the lines of `--as-bookings`,
   even twice, changes no car, rider or final standing.
+- That recording isn't refused needlessly, as it never is straight after booking, and that a refusal
+  names every ride that wasn't booked.
 - That following the plans is fair over time. Over a school year, one sample carpool stays within
   two trips of even, and families that start even, have equal seats, book nothing, and ride and are
   free on every run are never more than one drive apart. Others can drift: see [NOTES.md](NOTES.md).

@@ -44,7 +44,9 @@ spec fn kept_by(pool: Pool, run: Run, index: Int) -> [Child] {
 
 // A booking that stands gives the child a seat in this driver's car.
 pub spec fn is_booked_with(pool: Pool, run: Run, driver: FamilyId, child: Child) -> Bool {
-  any index, line in pool.bookings { line.driver == driver and kept_by(pool, run, index).has(child) }
+  any index, line in pool.bookings {
+    line.driver == driver and kept_by(pool, run, index).has(child)
+  }
 }
 
 // Each booking that stands has a car with its driver and remaining children, and no other car

@@ -89,6 +89,12 @@ fn print_plan(pool: Pool, file: cli.File, options: PlanOptions) -> u8 {
   var after = copy now
   proposals = plan.propose(pool, edit after, calendar.week_of(date))
   if options.as_trips {
+    if not plan.can_record(pool, proposals) {
+      // A Failure's message would be cut off at 1,000 bytes, and this has to name every child.
+      io.print_error("carpool: {plan_report.refusal_to_record(pool, proposals)}")
+      return bad_input
+    }
+
     print(plan_report.file_lines(pool, date.monday(), proposals, :trip))
   } else if options.as_bookings {
     print(plan_report.file_lines(pool, date.monday(), proposals, :booked))

@@ -618,9 +618,10 @@ test "a plan is printed as bookings, which give the same plan when they're added
 }
 
 test "both options print booked cars as they now stand, and no changes" with scenarios {
-  (option, word) = each(("--as-trips", "trip"), ("--as-bookings", "booked"))
+  (option, word, riders) =
+    each(("--as-trips", "trip", "Ben, Ana, Mei"), ("--as-bookings", "booked", "Ben, Ana"))
   text = one_morning + """
-    booked 2027-01-11 am Chen: Ben, Ana
+    booked 2027-01-11 am Chen: {riders}
     booked 2027-01-11 pm Brown: Ben
     away Ben: 2027-01-11
     """
@@ -837,7 +838,9 @@ const booked_monday = unbooked_monday + """
 
   """
 
-pub fn record(text: Str) -> CommandResult { carpool("plan pool --week 2027-01-11 --as-trips", text) }
+pub fn record(text: Str) -> CommandResult {
+  carpool("plan pool --week 2027-01-11 --as-trips", text)
+}
 
 pub fn refusal_of(rides: [Text]) -> CommandResult {
   stderr = "carpool: the week can't be recorded, as these rides weren't booked:\n"
@@ -866,4 +869,26 @@ test "a week is recorded as planned if only those around it are booked" with sce
     """
 
   expect record(text) == CommandResult { stdout }
+}
+
+test "a week is booked by any line in it, even a cancelled or ignored one" with scenarios {
+  booking = each(
+    "booked 2027-01-11 am Alvarez: Ana, Ben, Mei\nbusy Alvarez: mon",
+    "booked 2027-01-17 pm Chen: Mei\ntrip 2027-01-17 pm Chen: Mei\nbusy Alvarez: mon",
+  )
+
+  expect record(one_morning + booking)
+    == refusal_of(["mon 2027-01-11 am: Ben, Ana, Mei with Brown"])
+}
+
+test "a refusal to record names every child, however many there are" with scenarios {
+  children = List<Text>.filled_by(200, number => "Child {number}").join(", ")
+  text = """
+    family Alvarez: Ana, {children}
+    seats Alvarez: 201
+    needs Ana, {children}: mon am
+    booked 2027-01-11 am Alvarez: Ana
+    """
+
+  expect record(text) == refusal_of(["mon 2027-01-11 am: {children} with Alvarez"])
 }

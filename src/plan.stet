@@ -34,12 +34,27 @@ spec fn trips_after(pool: Pool, proposals: [Proposal]) -> [Trip] {
 
 // If any booked line is for one of these runs, every rider was booked in the car that they're in.
 pub spec fn may_be_recorded(pool: Pool, week: [Proposal]) -> Bool {
-  (every line in pool.bookings { every proposal in week { proposal.run != line.run } })
+  (every line in pool.bookings {
+    every proposal in week { proposal.run != line.run }
+  })
     or every proposal in week {
       every car in proposal.seating.cars {
         every child in car.riders { is_booked_with(pool, proposal.run, car.offer.driver, child) }
       }
     }
+}
+
+// Any booked line counts, even one that's cancelled or ignored.
+pub fn is_booked(pool: Pool, week: [Proposal]) -> Bool {
+  pool.bookings.any(line => week.any(proposal => proposal.run == line.run))
+}
+
+pub fn can_record(pool: Pool, week: [Proposal]) -> Bool {
+  proved require every proposal in week { are_honored(pool, proposal.run, proposal.seating.cars) }
+  claim if result { may_be_recorded(pool, week) }
+
+  not is_booked(pool, week)
+    or week.all(proposal => proposal.seating.cars.all(car => car.unbooked_riders().is_empty()))
 }
 
 // Each car's family is free, or has booked it and isn't busy. It goes once, and holds no more than

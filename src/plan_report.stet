@@ -124,6 +124,21 @@ fn outlook(pool: Pool, proposals: [Proposal], now: Ledger, after: Ledger) -> Tex
   unicode.format_table(rows, [])
 }
 
+// Only the organizer knows whether these rides happened.
+pub fn refusal_to_record(pool: Pool, proposals: [Proposal]) -> Text {
+  var text = "the week can't be recorded, as these rides weren't booked:\n"
+  for proposal in proposals {
+    for car in proposal.seating.cars {
+      riders = car.unbooked_riders()
+      if riders.is_empty() { continue }
+      driver = pool.families[car.offer.driver].name
+      text.add("  {proposal.run.with_weekday()}: {names(riders)} with {driver}\n")
+    }
+  }
+
+  text + "Add an away line if they didn't ride, or book again if they did."
+}
+
 // The word that starts each car's line.
 pub type LineKind = trip | booked
 

@@ -9,6 +9,8 @@ pub data Seating { cars: List<Car>, stranded: List<Child> }
 
 pub fn Car.is_booked(self) -> Bool { not @booked.is_empty() }
 
+pub fn Car.unbooked_riders(self) -> List<Child> { @riders.filter(child => not @booked.has(child)) }
+
 fn Car.room(self) -> Int { @offer.seats - @riders.size }
 
 pub spec fn room_in(cars: [Car]) -> Int { cars.sum(car => car.offer.seats - car.riders.size) }

@@ -96,6 +96,7 @@ def a_year_of_booking_changing_and_recording_keeps_each_promise():
         booked = carpool("plan", lines, "--week", str(monday), "--as-bookings").splitlines()
         day = str(monday + timedelta(rng.randrange(5)))
         lines += [*booked, f"away {rng.choice('ABCDE')}-1: {day}", f"busy {rng.choice('ABCDE')}: {day}"]
+        lines += carpool("plan", lines, "--week", str(monday), "--as-bookings").splitlines()
         trips = carpool("plan", lines, "--week", str(monday), "--as-trips").splitlines()
         promised = [line.replace("booked", "trip") for line in booked if day not in line]
         assert [line for line in trips if day not in line] == promised, (booked, trips)
