@@ -892,3 +892,46 @@ test "a refusal to record names every child, however many there are" with scenar
 
   expect record(text) == refusal_of(["mon 2027-01-11 am: {children} with Alvarez"])
 }
+
+test "booking names a child with no ride on standard error too" with scenarios {
+  text = """
+    family Cole and Diaz: Sandra, Mary Ann
+    family Brown: Andy
+    seats Cole and Diaz: 2
+    drives Cole and Diaz: mon
+    needs Sandra, Mary Ann, Andy: mon am
+
+    """
+
+  stdout = """
+    # The week of 2027-01-11.
+    booked 2027-01-11 am Cole and Diaz: Sandra, Mary Ann
+    # No ride on mon 2027-01-11 am for Andy: every free car is full.
+
+    """
+
+  stderr = "No ride on mon 2027-01-11 am for Andy: every free car is full.\n"
+  expect carpool("plan pool --week 2027-01-11 --as-bookings", text)
+    == CommandResult { exit_code: 1, stdout, stderr }
+}
+
+test "absences and cancellations are recorded, and a child with no ride is named" with scenarios {
+  text = booked_monday + """
+    trip 2027-01-11 am Alvarez: Ana, Luis, Ben
+    away Mei: 2027-01-11 am
+    away Ana: 2027-01-11 pm
+    booked 2027-01-12 am Brown: Ben
+    needs Luis: wed am
+
+    """
+
+  stdout = """
+    # The week of 2027-01-11.
+    trip 2027-01-11 pm Chen: Mei
+    # No ride on wed 2027-01-13 am for Luis: no car is free.
+
+    """
+
+  stderr = "No ride on wed 2027-01-13 am for Luis: no car is free.\n"
+  expect record(text) == CommandResult { exit_code: 1, stdout, stderr }
+}
