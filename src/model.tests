@@ -697,6 +697,32 @@ test "the reports show each car, and name each child who has no ride" (seed: u64
   }
 }
 
+test "a child whom the lines for the file give no ride is named on standard error" (seed: u64)
+    with scenarios {
+  world = each(random_world(seed), nearly_booked_world(seed))
+  result = carpool("plan pool --week {monday} {each("--as-bookings", "--as-trips")}", world.text)
+  if result.stdout.is_empty() { return }
+
+  var expected = ""
+  for slot in all_slots {
+    when = "{date_of(slot / 2)} {leg_names[slot % 2]}"
+    cars = result.stdout.lines().filter(line => not line.starts_with("#") and line.contains(when))
+    left = world.children
+      .filter(child => child.slots.has(slot) and not cars.any(car => car.contains(child.name)))
+      .map(child => child.name)
+    if left.is_empty() { continue }
+
+    start = "# No ride on {name_of(slot)} for "
+    comment = result.stdout.split('\n').first_where(line => line.starts_with(start))
+      else panic("no comment names {left}")
+    expect left.all(name => comment.contains(name))
+    expected.add("{comment.trim_prefix("# ")}\n")
+  }
+
+  expect result.stderr == expected
+  expect result.exit_code == if expected.is_empty() { 0 } else { 1 }
+}
+
 // The tests above would go on passing if the carpools stopped having one of these.
 test "the generated carpools have every kind of line" {
   texts = List<Text>.filled_by(20, seed => random_world(u64(seed)).text)
