@@ -25,6 +25,8 @@ None.
 13. Recording a booked week never puts a child in a car that they weren't booked in. It's refused
     instead, but always goes through straight after booking again. A week is booked if any `booked`
     line is dated in it, even a cancelled or ignored one.
+14. Whenever a plan is printed as lines for the file, every child without a ride is also named on
+    standard error.
 
 ## Other rules
 - `busy`, `away` and `closed` always win over `drives` and `needs`, whatever their order.

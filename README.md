@@ -27,7 +27,8 @@ A plan starts like this, and goes on to name each child who has no ride:
     mon 2027-01-11 pm  Evans    2/3 behind     1 of 3  Tom
 
 The program never changes your file. `--as-bookings` prints the plan as `booked` lines for you to
-add, and `--as-trips` prints it as `trip` lines. Give only one of them.
+add, and `--as-trips` prints it as `trip` lines. Give only one of them. Both name each child with no
+ride in a comment, and again on standard error, where you see it even if the lines go into your file.
 
 It exits with 1 if a plan leaves a child without a ride, with 2 for a mistake in the file or the
 command or a week that can't be recorded, and with 3 if the output couldn't be written or Python's
@@ -182,6 +183,7 @@ that the carried standings add up to zero. The rules about standings are proved 
 - Who comes first among families that are level, the order of a run's cars, and which car a child
   who isn't booked sits in.
 - The printed reports, including the "Changed" lines, and the exit codes.
+- That `--as-bookings` and `--as-trips` name every child with no ride on standard error.
 - That `--as-trips` reads back as the planned trips, and that adding the lines of `--as-bookings`,
   even twice, changes no car, rider or final standing.
 - That recording isn't refused needlessly, as it never is straight after booking, and that a refusal

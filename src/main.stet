@@ -88,16 +88,17 @@ fn print_plan(pool: Pool, file: cli.File, options: PlanOptions) -> u8 {
   now = ledger_of(pool, file)
   var after = copy now
   proposals = plan.propose(pool, edit after, calendar.week_of(date))
-  if options.as_trips {
-    if not plan.can_record(pool, proposals) {
-      // A Failure's message would be cut off at 1,000 bytes, and this has to name every child.
-      io.print_error("carpool: {plan_report.refusal_to_record(pool, proposals)}")
-      return bad_input
-    }
+  if options.as_trips and not plan.can_record(pool, proposals) {
+    // A Failure's message would be cut off at 1,000 bytes, and this has to name every child.
+    io.print_error("carpool: {plan_report.refusal_to_record(pool, proposals)}")
+    return bad_input
+  }
 
-    print(plan_report.file_lines(pool, date.monday(), proposals, :trip))
-  } else if options.as_bookings {
-    print(plan_report.file_lines(pool, date.monday(), proposals, :booked))
+  if options.as_trips or options.as_bookings {
+    // The lines usually go into the file unseen. These come first, in case that fails partway.
+    for notice in plan_report.no_ride_notices(proposals) { io.print_error(notice) }
+    kind: plan_report.LineKind = if options.as_trips { :trip } else { :booked }
+    print(plan_report.file_lines(pool, date.monday(), proposals, kind))
   } else {
     print(plan_report.describe(pool, date.monday(), proposals, now, after))
   }

@@ -135,8 +135,14 @@ test "a plan's trip lines can be added to the file, and give the standings that 
 
     """
 
+  stderr = """
+    No ride on tue 2027-01-12 am for Mei: every free car is full.
+    No ride on wed 2027-01-13 am for Awa: no car is free.
+
+    """
+
   expect carpool("plan pool --week 2027-01-11 --as-trips", next_week)
-    == CommandResult { exit_code: 1, stdout }
+    == CommandResult { exit_code: 1, stdout, stderr }
 
   rows = carpool("standings pool", next_week + "# No newline here" + stdout).stdout
     .lines()[3..7]
@@ -613,8 +619,9 @@ test "a booking is reported as cancelled though its family is then asked to driv
 
 test "a plan is printed as bookings, which give the same plan when they're added" with scenarios {
   text = short_week + short_week_booked.repeat(each(0..=2))
+  stderr = "No ride on wed 2027-01-13 am for Luis: no car is free.\n"
   expect carpool("plan pool --week 2027-01-11 --as-bookings", text)
-    == CommandResult { exit_code: 1, stdout: short_week_booked }
+    == CommandResult { exit_code: 1, stdout: short_week_booked, stderr }
 }
 
 test "both options print booked cars as they now stand, and no changes" with scenarios {

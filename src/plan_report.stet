@@ -98,8 +98,12 @@ fn passed_over_notice(pool: Pool, proposal: Proposal) -> Text? {
 }
 
 fn who_is_stranded(proposals: [Proposal]) -> Text {
-  lines = proposals.filter_map(proposal => no_ride_notice(proposal))
+  lines = no_ride_notices(proposals)
   if lines.is_empty() { "Every child has a ride.\n" } else { lines.join("\n") + "\n" }
+}
+
+pub fn no_ride_notices(proposals: [Proposal]) -> List<Text> {
+  proposals.filter_map(proposal => no_ride_notice(proposal))
 }
 
 fn no_ride_notice(proposal: Proposal) -> Text? {

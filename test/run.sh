@@ -51,4 +51,8 @@ expect_text err 'give --week'
 
 if [ -w /dev/full ]; then
   expect_exit 3 sh -c '"$0" standings pool > /dev/full' "$PROGRAM"
+
+  echo 'needs Ben: tue am' >> pool
+  expect_exit 3 sh -c '"$0" plan pool --week 2027-01-11 --as-bookings > /dev/full' "$PROGRAM"
+  expect_text err 'No ride on tue 2027-01-12 am for Ben'
 fi
