@@ -942,3 +942,38 @@ test "absences and cancellations are recorded, and a child with no ride is named
   stderr = "No ride on wed 2027-01-13 am for Luis: no car is free.\n"
   expect record(text) == CommandResult { exit_code: 1, stdout, stderr }
 }
+
+test "each car that's added to a booked week is among the changes" with scenarios {
+  text = booked_monday + """
+    busy Alvarez: 2027-01-11 am
+    needs Ben: 2027-01-11 pm
+    needs Ana, Ben: 2027-01-12 am
+
+    """
+
+  stdout = """
+    Plan for the week of 2027-01-11
+
+    Run                Driver   Standing then  Seats   Riders
+    mon 2027-01-11 am  Brown    even           3 of 3  Ben, Ana, Luis
+    mon 2027-01-11 am  Chen     even           1 of 3  Mei
+    mon 2027-01-11 pm  Chen     (booked)       3 of 3  Mei, Ana, Ben
+    tue 2027-01-12 am  Alvarez  1 behind       2 of 4  Ana, Ben
+
+    Changed on mon 2027-01-11 am: Alvarez's booking is cancelled.
+    Changed on mon 2027-01-11 am: Brown now takes Ben, Ana, Luis.
+    Changed on mon 2027-01-11 am: Chen now takes Mei.
+    Changed on mon 2027-01-11 pm: Chen also takes Ben.
+    Changed on tue 2027-01-12 am: Alvarez now takes Ana, Ben.
+
+    Every child has a ride.
+
+    Family   Standing now  Drives  Standing after
+    Alvarez  even          1       1/2 behind
+    Brown    even          1       1/2 behind
+    Chen     even          2       1 ahead
+
+    """
+
+  expect carpool("plan pool --week 2027-01-11", text) == CommandResult { stdout }
+}
