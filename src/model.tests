@@ -551,6 +551,24 @@ test "the report lists just the changes to the bookings, by run and then by line
     == expected.join("\n")
 }
 
+test "in a booked week, each child in a seat that wasn't booked is named with the driver" (
+  seed: u64,
+) {
+  world = each(booked_world(seed), nearly_booked_world(seed))
+  if not world.is_booked() { return }
+  outcome = outcome_of(world.text)
+  report = outcome.report()
+  for slot, proposal in outcome.proposals {
+    for trip in proposal.trips() {
+      start = "Changed on {name_of(slot)}: F{trip.driver} "
+      told = report.lines()
+        .filter(line => line.starts_with(start) and line.contains(" takes "))
+        .join("\n")
+      expect world.unbooked_riders(slot, trip).filter(name => not told.contains(name)) == []
+    }
+  }
+}
+
 fn sorted_names(children: [Child]) -> List<Text> { children.map(child => child.name).sorted() }
 
 // Unicode's list of what always ends a line.
