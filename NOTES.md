@@ -27,6 +27,8 @@ None.
     line is dated in it, even a cancelled or ignored one.
 14. Whenever a plan is printed as lines for the file, every child without a ride is also named on
     standard error.
+15. In a booked week, every child who is given a seat that they weren't booked in is named, with the
+    driver, in one of the plain plan's "Changed" lines.
 
 ## Other rules
 - `busy`, `away` and `closed` always win over `drives` and `needs`, whatever their order.
@@ -68,6 +70,8 @@ None.
   on its own run or an earlier one, except by its seats.
 - A run lists its recorded cars, then its booked ones in the order of their lines, and then the
   added ones. A car's booked riders come first, in the line's order.
+- A run's "now takes" lines follow its other "Changed" lines, with cars and riders in the table's
+  order. `--as-bookings` and `--as-trips` print no "Changed" lines.
 - A booked car never causes a "Passed over" notice, and its driver isn't named in one for that run.
 - `standings` counts cars in its heading and under Drove, and one share for each run under "Shares
   used". `explain` has a row for each run, with drivers and riders in the order of the trip lines.

@@ -38,23 +38,27 @@ answer was wrong.
 These commands use a copy of example.txt named pool.txt.
 
 **1. Book.** When you're happy with the plan, add it to the file. From then on, a change to one run
-moves nobody on another run's booked cars.
+moves nobody on another run's booked cars. A week counts as booked if any `booked` line is dated in
+it, even a cancelled or ignored one.
 
     out/carpool plan pool.txt --week 2027-01-11 --as-bookings >> pool.txt
 
 **2. Change.** Add a line for each thing that comes up. To volunteer or swap, add a `booked` line: it
 replaces that driver's earlier booking for the run, and takes its children out of any other.
 
-    away Mei: 2027-01-11
+    away Mei: 2027-01-11 pm
+    busy Alvarez: 2027-01-11 am
     booked 2027-01-13 am Chen: Mei, Ana, Ben
 
 Then plan again. Booked cars are marked `(booked)`, and lines below the table say whom to call:
 
-    Changed on mon 2027-01-11 am: Alvarez doesn't take Mei.
+    Changed on mon 2027-01-11 am: Alvarez's booking is cancelled.
+    Changed on mon 2027-01-11 am: Chen now takes Mei, Ana, Luis, Ben.
     Changed on mon 2027-01-11 pm: Brown doesn't take Mei.
 
-A swap that you wrote yourself, like Chen's for Brown here, isn't listed. Once you've called, book
-again, so that added cars and riders stay put too.
+Every car that's added to a booked week gets a line, even on a run with no booking. A swap that you
+wrote yourself, like Chen's for Brown on Wednesday, isn't listed. Once you've called, book again, so
+that added cars and riders stay put too, and can be recorded.
 
 A child who no longer needs the ride leaves the booking, as do the last listed if there are too many
 for the seats. It's cancelled if no child is left, or if a `busy` line covers the run. Otherwise the
@@ -66,8 +70,7 @@ don't count in `standings` and `explain`, and can stay in the file.
 
     out/carpool plan pool.txt --week 2027-01-11 --as-trips >> pool.txt
 
-A week with any `booked` line in it, even a cancelled or ignored one, is a *booked week*. Recording
-one is refused if a trip would have a child who isn't booked in that car:
+Recording a booked week is refused if a trip would have a child who isn't booked in that car:
 
     carpool: the week can't be recorded, as these rides weren't booked:
       mon 2027-01-11 am: Mei with Brown

@@ -424,6 +424,7 @@ test "a booked week stays put, and each change to it is listed" with scenarios {
     wed 2027-01-13 am  NO RIDE                         Luis
 
     Changed on mon 2027-01-11 am: Alvarez's booking is cancelled.
+    Changed on mon 2027-01-11 am: Brown now takes Ben, Ana, Mei.
     Changed on mon 2027-01-11 pm: Brown doesn't take Mei.
     Changed on mon 2027-01-11 pm: Brown also takes Awa.
     Changed on tue 2027-01-12 am: Chen also takes Awa.
@@ -463,6 +464,7 @@ test "a booked car's spare seats are filled, and it passes nobody over" with sce
 
     Changed on mon 2027-01-11 am: Brown also takes Ana, Mei.
     Changed on mon 2027-01-11 pm: Brown also takes Mei.
+    Changed on mon 2027-01-11 pm: Alvarez now takes Ana, Luis.
 
     Every child has a ride.
 
@@ -544,7 +546,9 @@ test "bookings give way to recorded trips, absences and busy weekdays" with scen
     Changed on mon 2027-01-11 am: Brown doesn't take Mei.
     Changed on mon 2027-01-11 am: Brown also takes Awa.
     Changed on mon 2027-01-11 pm: Brown's booking is cancelled.
+    Changed on mon 2027-01-11 pm: Chen now takes Mei, Ana.
     Changed on tue 2027-01-12 am: Chen's booking is cancelled.
+    Changed on tue 2027-01-12 am: Alvarez now takes Ana, Ben, Mei.
 
     Every child has a ride.
 
@@ -596,12 +600,13 @@ test "changes come before who is passed over, which never names a booked driver"
     """
 
   expect carpool("plan pool --week 2027-01-11", text.replace("Brown: 3", "Brown: 2")).stdout
-      .lines()[3..9]
+      .lines()[3..10]
     == [
       "mon 2027-01-11 am  Diallo   (booked)       1 of 1  Awa",
       "mon 2027-01-11 am  Alvarez  1 ahead        4 of 4  Ana, Luis, Ben, Mei",
       "",
       "Changed on mon 2027-01-11 am: Diallo doesn't take Mei.",
+      "Changed on mon 2027-01-11 am: Alvarez now takes Ana, Luis, Ben, Mei.",
       "",
       "Passed over on mon 2027-01-11 am, as a larger car is going anyway: Brown.",
     ]
@@ -609,10 +614,11 @@ test "changes come before who is passed over, which never names a booked driver"
 
 test "a booking is reported as cancelled though its family is then asked to drive" with scenarios {
   text = one_morning + "booked 2027-01-11 am Alvarez: Ben\naway Ben: mon\n"
-  expect carpool("plan pool --week 2027-01-11", text).stdout.lines()[3..7] == [
+  expect carpool("plan pool --week 2027-01-11", text).stdout.lines()[3..8] == [
     "mon 2027-01-11 am  Alvarez  even           2 of 3  Ana, Mei",
     "",
     "Changed on mon 2027-01-11 am: Alvarez's booking is cancelled.",
+    "Changed on mon 2027-01-11 am: Alvarez now takes Ana, Mei.",
     "",
   ]
 }
@@ -689,6 +695,10 @@ test "a plan goes by the standings that were carried in" with scenarios {
     tue 2027-01-12 am  Alvarez  (booked)       3 of 3  Ana, Ben, Mei
     wed 2027-01-13 am  Chen     1 2/21 behind  3 of 3  Mei, Ana, Ben
     thu 2027-01-14 am  Brown    1 behind       3 of 3  Ben, Ana, Mei
+
+    Changed on mon 2027-01-11 am: Chen now takes Mei, Ana, Ben.
+    Changed on wed 2027-01-13 am: Chen now takes Mei, Ana, Ben.
+    Changed on thu 2027-01-14 am: Brown now takes Ben, Ana, Mei.
 
     Every child has a ride.
 

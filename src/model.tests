@@ -522,7 +522,7 @@ test "once a week is booked, a change to one run moves nobody on another" (seed:
 }
 
 test "the report lists just the changes to the bookings, by run and then by line" (seed: u64) {
-  world = booked_world(seed)
+  world = each(random_world(seed), booked_world(seed))
   outcome = outcome_of(world.text)
   report = outcome.report()
   var expected = List<Text>()
@@ -544,6 +544,12 @@ test "the report lists just the changes to the bookings, by run and then by line
       joined = proposal.trips()[index].riders[kept.size..].map(child => child.name)
       if not gone.is_empty() { expected.push("{start} doesn't take {gone.join(", ")}.") }
       if not joined.is_empty() { expected.push("{start} also takes {joined.join(", ")}.") }
+    }
+
+    if not world.is_booked() { continue }
+    for trip in proposal.trips()[standing.size..] {
+      riders = trip.riders.map(child => child.name).join(", ")
+      expected.push("Changed on {when}: F{trip.driver} now takes {riders}.")
     }
   }
 
@@ -757,6 +763,7 @@ test "the generated bookings meet every kind of change" {
     "is cancelled",
     "doesn't take",
     "also takes",
+    "now takes",
     "every free car is full",
   ] {
     expect reports.any(report => report.contains(sample))

@@ -18,7 +18,7 @@ pub fn describe(
 ) -> Text {
   heading = "Plan for the week of {monday}\n\n"
   rows = proposals.flat_map(proposal => rows_for(pool, proposal, now))
-  changes = proposals.map(proposal => change_notices(pool, proposal)).join("")
+  changes = change_notices(pool, proposals)
   if rows.is_empty() {
     return paragraphs([heading + "No child needs a ride.\n", changes])
   }
@@ -61,12 +61,20 @@ fn rows_for(pool: Pool, proposal: Proposal, ledger: Ledger) -> List<List<Text>> 
 }
 
 // These tell the organizer whom to call.
-fn change_notices(pool: Pool, proposal: Proposal) -> Text {
+fn change_notices(pool: Pool, proposals: [Proposal]) -> Text {
+  if not plan.is_booked(pool, proposals) { return "" }
+  proposals.map(proposal => changes_on(pool, proposal)).join("")
+}
+
+fn changes_on(pool: Pool, proposal: Proposal) -> Text {
+  cars = proposal.seating.cars
+  to_bookings =
+    bookings.promised(pool, proposal.run).flat_map(booking => changes_to(booking, pool, cars))
+  added = cars
+    .filter(car => not car.is_booked())
+    .map(car => "{pool.families[car.offer.driver].name} now takes {names(car.riders)}")
   when = proposal.run.with_weekday()
-  bookings.promised(pool, proposal.run)
-    .flat_map(booking => changes_to(booking, pool, proposal.seating.cars))
-    .map(change => "Changed on {when}: {change}.\n")
-    .join("")
+  (to_bookings + added).map(change => "Changed on {when}: {change}.\n").join("")
 }
 
 fn changes_to(booking: Trip, pool: Pool, cars: [Car]) -> List<Text> {
@@ -75,7 +83,7 @@ fn changes_to(booking: Trip, pool: Pool, cars: [Car]) -> List<Text> {
     else return ["{driver}'s booking is cancelled"]
 
   gone = booking.riders.filter(child => not car.riders.has(child))
-  joined = car.riders.filter(child => not booking.riders.has(child))
+  joined = car.unbooked_riders()
   var changes = List<Text>()
   if not gone.is_empty() { changes.push("{driver} doesn't take {names(gone)}") }
   if not joined.is_empty() { changes.push("{driver} also takes {names(joined)}") }
