@@ -987,3 +987,18 @@ test "each car that's added to a booked week is among the changes" with scenario
 
   expect carpool("plan pool --week 2027-01-11", text) == CommandResult { stdout }
 }
+
+test "two children who are written as one don't share a seat" with scenarios {
+  text = """
+    family Alvarez: Ana and Luis
+    family Brown: Ben
+    seats Alvarez: 2
+    drives Alvarez: mon
+    needs Ana and Luis, Ben: mon am
+
+    """
+
+  message = `"Ana and Luis" looks like more than one child, so put a comma between children`
+  expect carpool(each(any_command), text)
+    == CommandResult { exit_code: 2, stderr: "carpool: pool:1: {message}\n" }
+}
