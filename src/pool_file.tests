@@ -164,6 +164,41 @@ test "weekdays, other runs and other people contradict no trip" {
   expect complaint(line) == "accepted"
 }
 
+test "a child's name that joins two names is refused, but a family's isn't" {
+  space = each(" ", "\t", "\u{a0}", "\u{3000}")
+  joint = if each(true, false) {
+    space + each("", "(", "-") + each("and", "And", "AND", "aNd") + space
+  } else {
+    padding = each("", space)
+    padding + each("&", "+", "/", ";", "，", "、") + padding
+  }
+
+  two = "Mei{joint}美"
+  children = each(two, "Jo, {two}", "{two}, Jo")
+  expect complaint("family Chen: {children}").ends_with("put a comma between children")
+  expect complaint("family {two}: Jo") == "accepted"
+}
+
+test "a child's name can't start or end with the word and" {
+  children = each("Mei, and Jo", "Mei and, Jo", "Mei, and, Jo")
+  expect complaint("family Chen: {children}").ends_with("put a comma between children")
+}
+
+test "a child's name may have several words, or those letters inside one" {
+  name = each(
+    "Sandra",
+    "Andy",
+    "Roland",
+    "Mary Ann",
+    "Anne-Marie",
+    "André",
+    "Åand",
+    "A\u{30a}and",
+    "And\u{323}a",
+  )
+  expect complaint("family Cole and Diaz: {name}") == "accepted"
+}
+
 // What the file's syntax uses, and what looks or folds like it.
 const name_pieces: List<Text> = [
   "",
