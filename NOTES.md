@@ -79,6 +79,8 @@ None.
 - A week runs from Monday to Sunday, and "next week" goes by the computer's time zone.
 - Names ignore case, and no two families or two children may share one. A name can't hold a comma,
   a colon or a control character.
+- In a child's name, "and" is a word of its own unless a letter, an accent or a digit touches it. So
+  `Ana (and Luis)` and `Ana-and-Luis` are refused too.
 - A family has one car. With no `seats` line, or with 0 seats, it's never asked to drive.
 - Any kind of line break ends a line and its comment, including a lone CR and Unicode's separators.
 - The first mistake in the file stops the command, and is reported with its line. Carried standings

@@ -115,6 +115,9 @@ lines, or agree on who takes its standing over.
 | `booked 2027-01-14 am Brown: Ben, Mei` | A car that's promised, but not yet driven. It never contradicts another line. |
 | `carried Alvarez: 1 1/6 behind` | The standing that a family starts from: `even`, or a whole number, a fraction or both, and then `ahead` or `behind`. A family has at most one such line, and starts even without it. |
 
+Put a comma between children. A `family` line is refused if a child's name has the word "and", in any
+case, or any of `&`, `+`, `/`, `;`, `，` and `、`. A family's own name may have them.
+
 A time is a weekday, a date or a range of either. Add `am` for just the way to school, or `pm` for
 just the way home.
 

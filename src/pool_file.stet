@@ -211,13 +211,32 @@ fn new_name_key(name: Str, taken: Map<Text, Size>) -> Text {
   key
 }
 
+// Two children who were read as one would share a seat.
+fn joins_names(name: Str) -> Bool {
+  words = unicode.split_where(name, char => not is_part_of_word(char))
+  words.any(word => word.equals_no_case_ascii("and"))
+    or name.chars.any(char => char is '&' | '+' | '/' | ';' | '，' | '、')
+}
+
+// An accent may be typed as a mark of its own, after its letter.
+fn is_part_of_word(char: Char) -> Bool {
+  unicode.is_letter(char) or unicode.is_digit(char) or unicode.category(char) == :nonspacing_mark
+}
+
 fn Reader.add_family(edit self, name: Str, children: [Text]) {
   family = @pool.families.size
   @family_ids.put(new_name_key(name, @family_ids), family)
   @pool.families.push(Family { name })
 
   for child in children {
-    @passenger_ids.put(new_name_key(child, @passenger_ids), @pool.passengers.size)
+    key = new_name_key(child, @passenger_ids)
+    if joins_names(child) {
+      fail Mistake {
+        message: "\"{child}\" looks like more than one child, so put a comma between children",
+      }
+    }
+
+    @passenger_ids.put(key, @pool.passengers.size)
     @pool.passengers.push(Passenger { child: Child { name: child, family } })
   }
 }
