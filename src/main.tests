@@ -1002,3 +1002,9 @@ test "two children who are written as one don't share a seat" with scenarios {
   expect carpool(each(any_command), text)
     == CommandResult { exit_code: 2, stderr: "carpool: pool:1: {message}\n" }
 }
+
+test "recording asks which week is meant" with scenarios {
+  result = carpool("plan pool --as-trips", unbooked_monday)
+  expect result.exit_code == 2 and result.stdout == ""
+  expect result.stderr.contains("give --week with --as-trips")
+}
