@@ -32,6 +32,15 @@ PlanOptions is cli.Cli {
   week as "--week DATE", as_trips as "--as-trips", as_bookings as "--as-bookings"
 }
 
+// Trips are only ever written for a week that the organizer named.
+claim before plan_report.file_lines(_, _, proposals, kind) {
+  kind != :trip or any cli.read<Options>(_, _, _, _, _) returned options {
+    options.command is :plan(_, asked)
+      and asked.week is some(date)
+      and proposals.map(proposal => proposal.run) == calendar.week_of(date)
+  }
+}
+
 const child_has_no_ride: u8 = 1
 const bad_input: u8 = 2
 const broke_down: u8 = 3
