@@ -29,6 +29,7 @@ None.
     standard error.
 15. In a booked week, every child who is given a seat that they weren't booked in is named, with the
     driver, in one of the plain plan's "Changed" lines.
+16. Trip lines are only printed for a week that the organizer named with `--week`.
 
 ## Other rules
 - `busy`, `away` and `closed` always win over `drives` and `needs`, whatever their order.

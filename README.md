@@ -28,7 +28,8 @@ A plan starts like this, and goes on to name each child who has no ride:
 
 The program never changes your file. `--as-bookings` prints the plan as `booked` lines for you to
 add, and `--as-trips` prints it as `trip` lines. Give only one of them. Both name each child with no
-ride in a comment, and again on standard error, where you see it even if the lines go into your file.
+ride in a comment, and again on standard error, so you see it even if the lines go into your file.
+`--as-trips` needs `--week`. Without that, a plain plan and `--as-bookings` are for next week.
 
 It exits with 1 if a plan leaves a child without a ride, with 2 for a mistake in the file or the
 command or a week that can't be recorded, and with 3 if the output couldn't be written or Python's
@@ -149,8 +150,6 @@ These rules hold whenever the program gives an answer. They all have two limits:
   ignored if its driver has a recorded trip on that run. No other run has a say in that.
 - Any other booking goes, with its driver. Its remaining children come first, in the line's order.
   No other car counts as booked.
-- Recording a booked week never puts a child in a car that they weren't booked in. That's checked on
-  every call, and it's proved that no plan is turned into trip lines without passing the check.
 
 **Drivers**
 - No booked or added car has more children than seats, or a driver who is busy. Nobody is given two
@@ -169,6 +168,11 @@ These rules hold whenever the program gives an answer. They all have two limits:
 - If seats run short, booked children keep theirs. Each car's other seats go first to its driver's
   own children, then to the other drivers' children, and then to the families furthest ahead.
 
+**Recording**
+- Only the plan for the week that `--week` names is ever turned into trip lines.
+- Recording a booked week never puts a child in a car that they weren't booked in. That's checked on
+  every call, and it's proved that no plan is turned into trip lines without passing the check.
+
 ## What's checked as it runs
 Nothing is proved about Python. Its shares are checked on every call, and a missing, unequal or
 misplaced one stops the program. The rules about charges are proved from that check.
@@ -185,7 +189,8 @@ that the carried standings add up to zero. The rules about standings are proved 
 - That carried standings which add up to zero are accepted.
 - That replacing a file's trips and carried lines with the standings that they gave changes no plan
   for a week after the last trip.
-- That the command gives the planner the week that you asked for, and the carried standings.
+- That a plain plan or `--as-bookings` is for the week that you asked for, and that the command gives
+  the planner the carried standings.
 - Who comes first among families that are level, the order of a run's cars, and which car a child
   who isn't booked sits in.
 - The printed reports, including the "Changed" lines, and the exit codes.

@@ -22,9 +22,11 @@ type Command =
 
 data PlanOptions {
   week: Date?,        // plan the week that has this date, such as 2027-01-11
-  as_trips: Bool,     // print trip lines, to add to the file once they're driven
+  as_trips: Bool,     // print the trip lines of --week, to add to the file once they're driven
   as_bookings: Bool,  // print booked lines, to add to the file so that the plan stays put
-} where not (as_trips and as_bookings), "give --as-trips or --as-bookings, but not both"
+}
+  where not (as_trips and as_bookings), "give --as-trips or --as-bookings, but not both",
+    not as_trips or week is not none, "give --week with --as-trips, to say which week was driven"
 
 Options is cli.Cli { command as "COMMAND" }
 

@@ -155,6 +155,8 @@ test "a plan's trip lines can be added to the file, and give the standings that 
 test "the plan is for next week unless a week is given" with scenarios {
   expect carpool("plan pool", "")
     == CommandResult { stdout: "Plan for the week of 2027-03-08\n\nNo child needs a ride.\n" }
+  expect carpool("plan pool --as-bookings", "")
+    == CommandResult { stdout: "# The week of 2027-03-08.\n" }
 }
 
 test "the calendar's first and last weeks can be planned" with scenarios {
