@@ -154,6 +154,8 @@ def a_large_pool_with_a_long_history_stays_exact():
     assert carpool("plan", carried_over(lines), "--week", "2027-01-11") == plan
     booked = carpool("plan", lines, "--week", "2027-01-11", "--as-bookings")
     assert carpool("plan", lines + booked.splitlines(), "--week", "2027-01-11", "--as-bookings") == booked
+    trips = carpool("plan", lines + booked.splitlines(), "--week", "2027-01-11", "--as-trips")
+    assert trips == booked.replace("booked", "trip")
 
     statement = carpool("explain", lines, "F7").splitlines()
     assert statement[-1].endswith("  " + statement[0].removeprefix("F7: "))
