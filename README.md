@@ -77,7 +77,16 @@ Recording a booked week is refused if a trip would have a child who isn't booked
       mon 2027-01-11 am: Mei with Brown
     Add an away line if they didn't ride, or book again if they did.
 
-Any other week is recorded as it's planned.
+Booking again accepts the drivers that it names. If a child rode with someone else, put them on that
+car's `trip` or `booked` line instead. A week that isn't booked is recorded as it's planned.
+
+## What to watch for
+- Record a week before you change its weekday lines or seats. They apply to past weeks too, so a
+  change can drop a child from a trip that they rode in. If the week isn't booked, it can alter any
+  of its trips.
+- A trip that you deleted comes back if you record that week again.
+- Deleting an `away` or `busy` line can bring back a cancelled booking, without notice.
+- `Ana Luis`, with no comma, is one child, and gets one seat.
 
 ## Starting a new year
 Record the old year's last trips, and then print its standings:
@@ -183,7 +192,8 @@ that the carried standings add up to zero. The rules about standings are proved 
 ## What's only tested
 - Reading the file, including the carried amounts. It's proved only that no family or booking lists
   a child twice, and that no driver has two trips on one run.
-- That a file is refused if a line contradicts a trip, or a child is in two trips on one run.
+- That a file is refused if a line contradicts a trip, a child is in two trips on one run, or a
+  child's name joins two names.
 - Which runs a weekday, a date or a range covers, and which runs make up a week.
 - That Python's answers are right, and that a right one is accepted.
 - That carried standings which add up to zero are accepted.
@@ -193,7 +203,8 @@ that the carried standings add up to zero. The rules about standings are proved 
   the planner the carried standings.
 - Who comes first among families that are level, the order of a run's cars, and which car a child
   who isn't booked sits in.
-- The printed reports, including the "Changed" lines, and the exit codes.
+- The printed reports and the exit codes. That includes the "Changed" lines, and that in a booked
+  week they name every child in a seat that wasn't booked.
 - That `--as-bookings` and `--as-trips` name every child with no ride on standard error.
 - That `--as-trips` reads back as the planned trips, and that adding the lines of `--as-bookings`,
   even twice, changes no car, rider or final standing.
