@@ -1,10 +1,13 @@
 // Compares the whole program, from the file's text to the plan, with a slow model of the rules.
 import random
-import time { Date }
 import server/scenarios
 import ./calendar
 import ./ledger { Ledger }
 import ./main { carpool, record, refusal_of }
+import ./model/slots {
+  all_slots, date_and_leg, date_of, day_names, leg_names, leg_of, monday, name_of,
+  three_weeks_of_slots, weekday_of,
+}
 import ./plan { Proposal }
 import ./plan_report
 import ./pool { Child, Pool, Trip }
@@ -15,8 +18,7 @@ import ./standings
 // eighths.
 const parts_per_trip = 840
 
-// A slot is one of the 14 runs of the week of 11 January 2027. A family's or a child's slots are
-// those that are still to be planned.
+// A family's or a child's slots are those that are still to be planned.
 data ModelFamily { seats: Int, free_slots: List<Int>, carried: Int = 0, parts: Int = 0 }
 data ModelChild { name: Text, family: Int, slots: List<Int> }
 data ModelTrip { slot: Int, driver: Int, users: List<Int> }
@@ -38,19 +40,6 @@ data World {
 // What follows a line's colon, and the slots that it covers, from the week before to the week
 // after.
 data Times { text: Text, slots: List<Int>, is_weekly: Bool }
-
-const monday = Date { year: 2027, month: 1, day: 11 }
-const day_names: List<Text> = ["mon", "tue", "wed", "thu", "fri", "sat", "sun"]
-const leg_names: List<Text> = ["am", "pm"]
-const all_slots = List<Int>.filled_by(14, slot => slot)
-const three_weeks_of_slots = List<Int>.filled_by(42, index => index - 14)
-
-// Day 0 is the planned week's Monday.
-fn date_of(day: Int) -> Text { "2027-01-{(11 + day).zero_pad(2)}" }
-
-fn name_of(slot: Int) -> Text {
-  "{day_names[slot / 2]} {date_of(slot / 2)} {leg_names[slot % 2]}"
-}
 
 // Draws a day or a range of days, one way or both. Dates may lie outside the planned week.
 fn random_period(edit rng: random.Rng, max_days: Int) -> Times {
@@ -155,7 +144,7 @@ fn World.add_trips(edit self, edit rng: random.Rng, slot: Int) {
   var drivers = [0, 1, 2, 3, 4].filter(id => not @dated.has(("busy F{id}", slot)))
   rng.shuffle(edit drivers)
 
-  when = "{date_of(slot.floor_div(2))} {leg_names[slot.floor_mod(2)]}"
+  when = date_and_leg(slot)
   var cars = List.filled(min(2, drivers.size), List<Text>())
   for edit child in @children {
     car = rng.below(5)
@@ -188,7 +177,7 @@ fn random_world(seed: u64) -> World {
 }
 
 fn World.book(edit self, slot: Int, driver: Int, riders: [Text]) {
-  when = "{date_of(slot.floor_div(2))} {leg_names[slot.floor_mod(2)]}"
+  when = date_and_leg(slot)
   @text.add("booked {when} F{driver}: {riders.join(", ")}\n")
   for edit other in @bookings {
     if other.slot != slot { continue }
@@ -506,7 +495,7 @@ test "once a week is booked, a change to one run moves nobody on another" (seed:
   text = world.text + outcome_of(world.text).booked_lines()
   var rng = random.new(seed), changes = ""
   changed_slot = rng.below(14)
-  when = "{day_names[changed_slot / 2]} {leg_names[changed_slot % 2]}"
+  when = "{weekday_of(changed_slot)} {leg_of(changed_slot)}"
   for child in world.children {
     changes.add("{if rng.below(3) == 0 { "away" } else { "needs" }} {child.name}: {when}\n")
   }
@@ -635,7 +624,7 @@ fn random_absence(edit rng: random.Rng) -> DrawnLine {
 
 // Draws up to two cars on one run.
 fn random_cars(edit rng: random.Rng, slot: Int) -> List<DrawnLine> {
-  when = "{date_of(slot / 2)} {leg_names[slot % 2]}"
+  when = date_and_leg(slot)
   seated = drawn_children.group_by(_ => rng.below(3))
   var lines = List<DrawnLine>()
   for car, driver in drawn_drivers {
@@ -729,7 +718,7 @@ test "a child whom the lines for the file give no ride is named on standard erro
 
   var expected = ""
   for slot in all_slots {
-    when = "{date_of(slot / 2)} {leg_names[slot % 2]}"
+    when = date_and_leg(slot)
     cars = result.stdout.lines().filter(line => not line.starts_with("#") and line.contains(when))
     left = world.children
       .filter(child => child.slots.has(slot) and not cars.any(car => car.contains(child.name)))
