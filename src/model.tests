@@ -1,16 +1,13 @@
 // Compares the whole program, from the file's text to the plan, with a slow model of the rules.
 import random
 import server/scenarios
-import ./calendar
-import ./ledger { Ledger }
 import ./main { carpool, record, refusal_of }
+import ./model/outcome { Outcome, outcome_of, rows_of }
 import ./model/slots {
   all_slots, date_and_leg, date_of, day_names, leg_names, leg_of, monday, name_of,
   three_weeks_of_slots, weekday_of,
 }
-import ./plan { Proposal }
-import ./plan_report
-import ./pool { Child, Pool, Trip }
+import ./pool { Child, Trip }
 import ./pool_file
 import ./standings
 
@@ -320,14 +317,12 @@ fn World.first_to_be_seated(self, slot: Int, drivers: [Int]) -> List<Text> {
 
 test "a week's plan and its balances agree with the model" (seed: u64) {
   var world = each_world(seed)
-  pool = pool_file.parse(world.text)
-  var ledger = ledger_of(pool)
-  proposals = plan.propose(pool, edit ledger, calendar.week_of(monday))
+  Outcome { proposals, after, .. } = outcome_of(world.text)
 
   expect proposals.size == 14
   for slot, proposal in proposals {
     expect proposal.balances.map(balance => balance.mul_int(parts_per_trip))
-      == world.families.map(family => ledger.whole.mul_int(family.parts))
+      == world.families.map(family => after.whole.mul_int(family.parts))
     trips = proposal.trips()
     drivers = world.fairest_drivers(slot)
     expect trips.map(trip => Int(trip.driver)) == drivers
@@ -359,49 +354,24 @@ test "a week's plan and its balances agree with the model" (seed: u64) {
     }
   }
 
-  expect ledger.balances.map(balance => balance.mul_int(parts_per_trip))
-    == world.families.map(family => ledger.whole.mul_int(family.parts))
+  expect after.balances.map(balance => balance.mul_int(parts_per_trip))
+    == world.families.map(family => after.whole.mul_int(family.parts))
   expect world.families.sum(family => family.parts) == 0
-}
-
-fn ledger_of(pool: Pool) -> Ledger {
-  var ledger = Ledger(pool.families)
-  ledger.record(pool.trips)
-  ledger
 }
 
 // The claims stop at the plan, and it's these lines that the families are charged by in the end.
 test "a plan's trip lines read back as its trips, and leave nothing more to drive" (seed: u64) {
-  text = each_world(seed).text
-  pool = pool_file.parse(text)
-  var ledger = ledger_of(pool)
-  proposals = plan.propose(pool, edit ledger, calendar.week_of(monday))
+  first = outcome_of(each_world(seed).text)
+  later = outcome_of(first.text + first.trip_lines())
+  expect later.pool.trips
+    == first.pool.trips + first.proposals.flat_map(proposal => proposal.trips())
+  expect later.now.balances == first.after.balances
 
-  later = pool_file.parse(text + plan_report.file_lines(pool, monday, proposals, :trip))
-  expect later.trips == pool.trips + proposals.flat_map(proposal => proposal.trips())
-  var later_ledger = ledger_of(later)
-  expect later_ledger.balances == ledger.balances
-
-  for slot, again in plan.propose(later, edit later_ledger, calendar.week_of(monday)) {
+  for slot, again in later.proposals {
     expect again.seating.cars.is_empty()
-    expect sorted_names(again.seating.stranded) == sorted_names(proposals[slot].seating.stranded)
+    expect sorted_names(again.seating.stranded)
+      == sorted_names(first.proposals[slot].seating.stranded)
   }
-}
-
-data Outcome { pool: Pool, proposals: List<Proposal>, now: Ledger, after: Ledger }
-
-fn outcome_of(text: Str) -> Outcome {
-  pool = pool_file.parse(text)
-  now = ledger_of(pool)
-  var after = copy now
-  proposals = plan.propose(pool, edit after, calendar.week_of(monday))
-  Outcome { pool, proposals, now, after }
-}
-
-fn Outcome.booked_lines(self) -> Text { plan_report.file_lines(@pool, monday, @proposals, :booked) }
-
-fn Outcome.report(self) -> Text {
-  plan_report.describe(@pool, monday, @proposals, @now, @after)
 }
 
 test "adding a plan's booked lines, even twice, changes no car, rider or standing" (seed: u64) {
@@ -443,9 +413,9 @@ test "a booked week is recorded unless a ride wasn't booked, and each such ride 
   seed: u64,
 ) with scenarios {
   world = each(random_world(seed), booked_world(seed), nearly_booked_world(seed))
-  Outcome { pool, proposals, .. } = outcome_of(world.text)
+  outcome = outcome_of(world.text)
   var unbooked = List<Text>()
-  for slot, proposal in proposals {
+  for slot, proposal in outcome.proposals {
     for trip in proposal.trips() {
       riders = world.unbooked_riders(slot, trip).join(", ")
       if riders != "" {
@@ -458,7 +428,7 @@ test "a booked week is recorded unless a ride wasn't booked, and each such ride 
   if world.is_booked() and not unbooked.is_empty() {
     expect result == refusal_of(unbooked)
   } else {
-    expect result.stdout == plan_report.file_lines(pool, monday, proposals, :trip)
+    expect result.stdout == outcome.trip_lines()
   }
 }
 
@@ -678,18 +648,11 @@ fn mistake_in(text: Str) -> pool_file.BadLine? {
   none
 }
 
-// Lists the cells of each line that starts with `start`.
-fn rows_of(report: Str, start: Str) -> List<List<Text>> {
-  report.lines().filter(line => line.starts_with(start)).map(line => {
-    line.split_text("  ").filter(cell => not cell.is_blank()).map(cell => "{cell.trim()}")
-  })
-}
-
 test "the reports show each car, and name each child who has no ride" (seed: u64) {
   outcome = outcome_of(each_world(seed).text)
   Outcome { pool, proposals, .. } = outcome
   report = outcome.report()
-  lines = plan_report.file_lines(pool, monday, proposals, :trip)
+  lines = outcome.trip_lines()
 
   for slot, proposal in proposals {
     when = name_of(slot)
