@@ -2,9 +2,7 @@
 import random
 import server/scenarios
 import ./main { carpool, record, refusal_of }
-import ./model/generators {
-  Times, booked_world, each_world, nearly_booked_world, random_period, random_world,
-}
+import ./model/generators { Times, each_world, random_period }
 import ./model/outcome { Outcome, outcome_of, rows_of }
 import ./model/slots {
   all_slots, date_and_leg, date_of, day_names, leg_names, leg_of, monday, name_of,
@@ -88,7 +86,7 @@ test "adding a plan's booked lines, even twice, changes no car, rider or standin
 test "a booked week is recorded unless a ride wasn't booked, and each such ride is named" (
   seed: u64,
 ) with scenarios {
-  world = each(random_world(seed), booked_world(seed), nearly_booked_world(seed))
+  world = each_world(seed)
   outcome = outcome_of(world.text)
   var unbooked = List<Text>()
   for slot, proposal in outcome.proposals {
@@ -157,7 +155,7 @@ test "once a week is booked, a change to one run moves nobody on another" (seed:
 }
 
 test "the report lists just the changes to the bookings, by run and then by line" (seed: u64) {
-  world = each(random_world(seed), booked_world(seed))
+  world = each_world(seed)
   outcome = outcome_of(world.text)
   report = outcome.report()
   var expected = List<Text>()
@@ -195,7 +193,7 @@ test "the report lists just the changes to the bookings, by run and then by line
 test "in a booked week, each child in a seat that wasn't booked is named with the driver" (
   seed: u64,
 ) {
-  world = each(booked_world(seed), nearly_booked_world(seed))
+  world = each_world(seed)
   if not world.is_booked() { return }
   outcome = outcome_of(world.text)
   report = outcome.report()
@@ -351,7 +349,7 @@ test "the reports show each car, and name each child who has no ride" (seed: u64
 
 test "a child whom the lines for the file give no ride is named on standard error" (seed: u64)
     with scenarios {
-  world = each(random_world(seed), nearly_booked_world(seed))
+  world = each_world(seed)
   result = carpool("plan pool --week {monday} {each("--as-bookings", "--as-trips")}", world.text)
   if result.stdout.is_empty() { return }
 

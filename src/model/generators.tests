@@ -111,7 +111,7 @@ fn World.add_trips(edit self, edit rng: random.Rng, slot: Int) {
   }
 }
 
-pub fn random_world(seed: u64) -> World {
+fn random_world(seed: u64) -> World {
   var rng = random.new(seed), world = World {}
   closure_count = rng.below(3)
   closed_slots = world.add_line(edit rng, "closed", closure_count, max_days: 2)
@@ -126,7 +126,7 @@ pub fn random_world(seed: u64) -> World {
 }
 
 // Books any cars and children, whatever the other lines say, and often several on one run.
-pub fn booked_world(seed: u64) -> World {
+fn booked_world(seed: u64) -> World {
   var world = random_world(seed), rng = random.new(~seed)
   owners = [0, 1, 2, 3, 4].filter(id => world.text.contains("seats F{id}:"))
   line_count = rng.below(40)
@@ -142,7 +142,7 @@ pub fn booked_world(seed: u64) -> World {
 }
 
 // Books the plan, but may leave a few of its riders out.
-pub fn nearly_booked_world(seed: u64) -> World {
+fn nearly_booked_world(seed: u64) -> World {
   var world = random_world(seed), rng = random.new(~seed)
   proposals = outcome_of(world.text).proposals
   for slot, proposal in proposals {
@@ -172,7 +172,7 @@ fn World.carry(edit self, edit rng: random.Rng, id: Int, numerator: Int, denomin
 }
 
 // Some of the families carry standings in, which add up to zero.
-pub fn carried_world(seed: u64) -> World {
+fn carried_world(seed: u64) -> World {
   var rng = random.new(seed +% 1), ids = [0, 1, 2, 3, 4], sum = 0
   var world = if rng.below(2) == 0 { random_world(seed) } else { booked_world(seed) }
   rng.shuffle(edit ids)
@@ -188,8 +188,16 @@ pub fn carried_world(seed: u64) -> World {
   world
 }
 
+type WorldKind = unbooked | booked | nearly_booked | carried
+
+// Runs the test once for each kind of carpool, and draws only the one whose turn it is.
 pub fn each_world(seed: u64) -> World {
-  each(random_world(seed), booked_world(seed), carried_world(seed))
+  match each(WorldKind.all) {
+    :unbooked => random_world(seed)
+    :booked => booked_world(seed)
+    :nearly_booked => nearly_booked_world(seed)
+    :carried => carried_world(seed)
+  }
 }
 
 // The other tests in this folder would go on passing if the carpools stopped having one of these.
