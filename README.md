@@ -214,5 +214,5 @@ that the carried standings add up to zero. The rules about standings are proved 
   two trips of even, and families that start even, have equal seats, book nothing, and ride and are
   free on every run are never more than one drive apart. Others can drift: see [NOTES.md](NOTES.md).
 
-src/model.tests compares the drivers, the bookings, the balances and who goes without with a slow
+src/model/ compares the drivers, the bookings, the balances and who goes without with a slow
 model, on generated files that have every kind of line.

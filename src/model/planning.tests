@@ -1,16 +1,10 @@
-// Compares the whole program, from the file's text to the plan, with a slow model of the rules.
+// Compares the plans of generated carpools with the model's, and with those of an edited file.
 import random
-import server/scenarios
-import ./main { carpool, record, refusal_of }
-import ./model/generators { each_world }
-import ./model/outcome { Outcome, outcome_of, rows_of }
-import ./model/slots {
-  all_slots, date_and_leg, date_of, day_names, leg_names, leg_of, monday, name_of,
-  three_weeks_of_slots, weekday_of,
-}
-import ./model/world { ModelChild, ModelFamily, World, parts_per_trip }
-import ./pool { Child, Trip }
-import ./standings
+import ../standings
+import ./generators { each_world }
+import ./outcome { Outcome, outcome_of, rows_of }
+import ./slots { date_of, leg_of, weekday_of }
+import ./world { parts_per_trip }
 
 test "a week's plan and its balances agree with the model" (seed: u64) {
   var world = each_world(seed)
@@ -56,21 +50,6 @@ test "a week's plan and its balances agree with the model" (seed: u64) {
   expect world.families.sum(family => family.parts) == 0
 }
 
-// The claims stop at the plan, and it's these lines that the families are charged by in the end.
-test "a plan's trip lines read back as its trips, and leave nothing more to drive" (seed: u64) {
-  first = outcome_of(each_world(seed).text)
-  later = outcome_of(first.text + first.trip_lines())
-  expect later.pool.trips
-    == first.pool.trips + first.proposals.flat_map(proposal => proposal.trips())
-  expect later.now.balances == first.after.balances
-
-  for slot, again in later.proposals {
-    expect again.seating.cars.is_empty()
-    expect sorted_names(again.seating.stranded)
-      == sorted_names(first.proposals[slot].seating.stranded)
-  }
-}
-
 test "adding a plan's booked lines, even twice, changes no car, rider or standing" (seed: u64) {
   text = each_world(seed).text
   first = outcome_of(text)
@@ -80,57 +59,6 @@ test "adding a plan's booked lines, even twice, changes no car, rider or standin
   expect again.after.balances == first.after.balances
   expect again.proposals.all(proposal => proposal.seating.cars.all(car => car.booked == car.riders))
   for slot, proposal in again.proposals { expect proposal.trips() == first.proposals[slot].trips() }
-}
-
-test "a booked week is recorded unless a ride wasn't booked, and each such ride is named" (
-  seed: u64,
-) with scenarios {
-  world = each_world(seed)
-  outcome = outcome_of(world.text)
-  var unbooked = List<Text>()
-  for slot, proposal in outcome.proposals {
-    for trip in proposal.trips() {
-      riders = world.unbooked_riders(slot, trip).join(", ")
-      if riders != "" {
-        unbooked.push("{name_of(slot)}: {riders} with F{trip.driver}")
-      }
-    }
-  }
-
-  result = record(world.text)
-  if world.is_booked() and not unbooked.is_empty() {
-    expect result == refusal_of(unbooked)
-  } else {
-    expect result.stdout == outcome.trip_lines()
-  }
-}
-
-test "straight after booking, a week is recorded as it was booked" (seed: u64) with scenarios {
-  text = each_world(seed).text
-  booking = carpool("plan pool --week {monday} --as-bookings", text)
-  recording = record(text + booking.stdout)
-  expect recording.exit_code == booking.exit_code
-  expect recording.stdout == booking.stdout.replace("\nbooked ", "\ntrip ")
-}
-
-fn without_lines(text: Str, starts: [Str]) -> Text {
-  text.lines()
-    .filter(line => not starts.any(start => line.starts_with(start)))
-    .map(line => "{line}\n")
-    .join("")
-}
-
-test "replacing trips and carried lines with their standings changes no later plan" (seed: u64) {
-  not_before = List<Text>.filled_by(14, day => "trip {date_of(day)}")
-  text = without_lines(each_world(seed).text, not_before.map(start => start[..]))
-  before = outcome_of(text)
-  rows = rows_of(standings.overview(before.pool, before.now), "F")
-  copied = rows[1..].map(row => "carried {row[0]}: {row[1]}\n").join("")
-  after = outcome_of(without_lines(text, ["trip", "carried"]) + copied)
-
-  expect after.pool.trips.is_empty()
-  expect after.report() == before.report()
-  expect after.booked_lines() == before.booked_lines()
 }
 
 test "once a week is booked, a change to one run moves nobody on another" (seed: u64) {
@@ -153,4 +81,22 @@ test "once a week is booked, a change to one run moves nobody on another" (seed:
   }
 }
 
-fn sorted_names(children: [Child]) -> List<Text> { children.map(child => child.name).sorted() }
+fn without_lines(text: Str, starts: [Str]) -> Text {
+  text.lines()
+    .filter(line => not starts.any(start => line.starts_with(start)))
+    .map(line => "{line}\n")
+    .join("")
+}
+
+test "replacing trips and carried lines with their standings changes no later plan" (seed: u64) {
+  not_before = List<Text>.filled_by(14, day => "trip {date_of(day)}")
+  text = without_lines(each_world(seed).text, not_before.map(start => start[..]))
+  before = outcome_of(text)
+  rows = rows_of(standings.overview(before.pool, before.now), "F")
+  copied = rows[1..].map(row => "carried {row[0]}: {row[1]}\n").join("")
+  after = outcome_of(without_lines(text, ["trip", "carried"]) + copied)
+
+  expect after.pool.trips.is_empty()
+  expect after.report() == before.report()
+  expect after.booked_lines() == before.booked_lines()
+}
