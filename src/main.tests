@@ -1,18 +1,10 @@
 // These tests run the real main, and the real Python, on a simulated machine.
 import server/scenarios { CommandResult, run_command }
+import ./samples {
+  five_families, four_families, history_file, monday_booked_lines, monday_file, next_week_file,
+  one_morning_file, three_cars_file, three_families,
+}
 import ./shares { Shares }
-
-const history = """
-  family Alvarez: Ana, Luis
-  family Brown: Ben
-  family Chen: Mei
-  family Diallo: Awa
-  trip 2027-01-05 pm Brown: Ana, Mei
-  trip 2027-01-04 pm Alvarez: Ana, Ben
-  trip 2027-01-04 am Alvarez: Ana, Luis, Ben, Mei
-  trip 2027-01-05 am Alvarez: Luis, Ben, Mei
-
-  """
 
 // Runs one command on a machine where the file named pool holds `text`.
 pub fn carpool(arguments: Str, text: Str) -> CommandResult {
@@ -22,6 +14,26 @@ pub fn carpool(arguments: Str, text: Str) -> CommandResult {
   })
 
   result
+}
+
+pub const any_command: List<Text> = [
+  "standings pool",
+  "explain pool Chen",
+  "plan pool --week 2027-01-11",
+  "plan pool --week 2027-06-07 --as-trips",
+  "plan pool --week 2027-06-07 --as-bookings",
+]
+
+pub fn record(text: Str) -> CommandResult {
+  carpool("plan pool --week 2027-01-11 --as-trips", text)
+}
+
+// What `record` gives for a week with these unbooked rides.
+pub fn refusal_of(rides: [Text]) -> CommandResult {
+  stderr = "carpool: the week can't be recorded, as these rides weren't booked:\n"
+    + rides.map(ride => "  {ride}\n").join("")
+    + "Add an away line if they didn't ride, or book again if they did.\n"
+  CommandResult { exit_code: 2, stderr }
 }
 
 test "the standings show how each balance comes about" with scenarios {
@@ -38,7 +50,7 @@ test "the standings show how each balance comes about" with scenarios {
 
     """
 
-  expect carpool("standings pool", history) == CommandResult { stdout }
+  expect carpool("standings pool", history_file) == CommandResult { stdout }
 }
 
 test "a family's standing is explained run by run, in order of date" with scenarios {
@@ -53,28 +65,18 @@ test "a family's standing is explained run by run, in order of date" with scenar
 
     """
 
-  expect carpool("explain pool brown", history) == CommandResult { stdout }
+  expect carpool("explain pool brown", history_file) == CommandResult { stdout }
 }
 
 test "a family with no trips is told so" with scenarios {
-  expect carpool("explain pool Diallo", history)
+  expect carpool("explain pool Diallo", history_file)
     == CommandResult { stdout: "Diallo: even\n\nThis family hasn't driven or used a trip yet.\n" }
 }
 
 test "a family that isn't in the file is refused" with scenarios {
-  expect carpool("explain pool Ben", history)
+  expect carpool("explain pool Ben", history_file)
     == CommandResult { exit_code: 2, stderr: "carpool: no family is named \"Ben\"\n" }
 }
-
-const next_week = history + """
-  seats Brown: 2
-  seats Chen: 2
-  drives Brown: mon to tue
-  drives Chen: mon
-  needs Ben, Mei: mon to tue am
-  needs Awa: mon to wed am
-
-  """
 
 test "a plan has each car, names who has no ride, and shows where it leaves everyone"
     with scenarios {
@@ -99,11 +101,12 @@ test "a plan has each car, names who has no ride, and shows where it leaves ever
 
     """
 
-  expect carpool("plan pool --week 2027-01-14", next_week) == CommandResult { exit_code: 1, stdout }
+  expect carpool("plan pool --week 2027-01-14", next_week_file)
+    == CommandResult { exit_code: 1, stdout }
 }
 
 test "a plan that seats everyone says so, and shows what's already recorded" with scenarios {
-  text = next_week + "closed: tue to wed\ntrip 2027-01-11 am Alvarez: Awa"
+  text = next_week_file + "closed: tue to wed\ntrip 2027-01-11 am Alvarez: Awa"
   result = carpool("plan pool --week 2027-01-11", text)
   expect result.exit_code == 0
     and result.stdout.lines()[3..7] == [
@@ -115,7 +118,8 @@ test "a plan that seats everyone says so, and shows what's already recorded" wit
 }
 
 test "a plan says why a family that's further behind doesn't drive" with scenarios {
-  text = next_week + "closed: tue to wed\nseats Alvarez: 5\ndrives Alvarez: mon\nbusy Brown: mon"
+  text =
+    next_week_file + "closed: tue to wed\nseats Alvarez: 5\ndrives Alvarez: mon\nbusy Brown: mon"
   expect carpool("plan pool --week 2027-01-11", text).stdout.lines()[3..6] == [
     "mon 2027-01-11 am  Alvarez  1 1/3 ahead    3 of 5  Ben, Mei, Awa",
     "",
@@ -141,10 +145,10 @@ test "a plan's trip lines can be added to the file, and give the standings that 
 
     """
 
-  expect carpool("plan pool --week 2027-01-11 --as-trips", next_week)
+  expect carpool("plan pool --week 2027-01-11 --as-trips", next_week_file)
     == CommandResult { exit_code: 1, stdout, stderr }
 
-  rows = carpool("standings pool", next_week + "# No newline here" + stdout).stdout
+  rows = carpool("standings pool", next_week_file + "# No newline here" + stdout).stdout
     .lines()[3..7]
     .map(row => row[..21].trim())
     .join("|")
@@ -160,12 +164,12 @@ test "the plan is for next week unless a week is given" with scenarios {
 }
 
 test "the calendar's first and last weeks can be planned" with scenarios {
-  result = carpool("plan pool --week {each("0000-01-01", "9999-12-31")}", next_week)
+  result = carpool("plan pool --week {each("0000-01-01", "9999-12-31")}", next_week_file)
   expect result.stdout.starts_with("Plan for the week of") and result.stderr == ""
 }
 
 test "a mistake in the file is reported with its line" with scenarios {
-  expect carpool("standings pool", history + "trip 2027-01-06 am Chen: May")
+  expect carpool("standings pool", history_file + "trip 2027-01-06 am Chen: May")
     == CommandResult { exit_code: 2, stderr: "carpool: pool:9: no child above is named \"May\"\n" }
 }
 
@@ -176,23 +180,19 @@ test "a missing file is reported" with scenarios {
 
 test "nothing is printed if Python's answer is wrong" with scenarios {
   Shares.divide.answer_next([])
-  expect carpool("standings pool", history)
+  expect carpool("standings pool", history_file)
     == CommandResult { exit_code: 3, stderr: "carpool: Python divided a trip wrongly\n" }
 }
 
 test "a line isn't lost in the comment above it, whichever break is between them" with scenarios {
   line_break = each("\r", "\u{2028}")
-  text = next_week + "# Chen's car is at the garage.{line_break}busy Chen: 2027-01-11\n"
+  text = next_week_file + "# Chen's car is at the garage.{line_break}busy Chen: 2027-01-11\n"
   result = carpool("plan pool --week 2027-01-11 --as-trips", text)
   expect result.stdout.lines()[1] == "trip 2027-01-11 am Brown: Ben, Awa"
 }
 
 // The weekdays here may have begun after the trips, and the two cars of 4 January aren't adjacent.
-const two_car_runs = """
-  family Alvarez: Ana, Luis
-  family Brown: Ben
-  family Chen: Mei
-  family Diallo: Awa
+const two_car_runs_file = four_families + """
   seats Alvarez: 3
   away Ben: mon
   away Mei: 2027-01-04 pm
@@ -219,7 +219,7 @@ test "the standings count each car, and one share for each run" with scenarios {
 
     """
 
-  expect carpool("standings pool", two_car_runs) == CommandResult { stdout }
+  expect carpool("standings pool", two_car_runs_file) == CommandResult { stdout }
 }
 
 test "a run is explained in one row, in the order of its trip lines" with scenarios {
@@ -233,22 +233,8 @@ test "a run is explained in one row, in the order of its trip lines" with scenar
 
     """
 
-  expect carpool("explain pool Alvarez", two_car_runs) == CommandResult { stdout }
+  expect carpool("explain pool Alvarez", two_car_runs_file) == CommandResult { stdout }
 }
-
-const one_morning = """
-  family Alvarez: Ana
-  family Brown: Ben
-  family Chen: Mei
-  seats Alvarez: 3
-  seats Brown: 3
-  seats Chen: 3
-  drives Alvarez: mon am
-  drives Brown: mon am
-  drives Chen: mon am
-  needs Ana, Ben, Mei: mon am
-
-  """
 
 test "a run's drivers are chosen by its recorded cars, and then all are divided together"
     with scenarios {
@@ -268,7 +254,7 @@ test "a run's drivers are chosen by its recorded cars, and then all are divided 
 
     """
 
-  text = one_morning + "trip 2027-01-11 am Alvarez: Ana, Ben\n"
+  text = one_morning_file + "trip 2027-01-11 am Alvarez: Ana, Ben\n"
   expect carpool("plan pool --week 2027-01-11", text) == CommandResult { stdout }
 }
 
@@ -310,23 +296,15 @@ test "a family whose children fill its car takes its turn with the others" with 
   expect carpool("plan pool --week 2027-01-11", text) == CommandResult { stdout }
 }
 
-const any_command: List<Text> = [
-  "standings pool",
-  "explain pool Chen",
-  "plan pool --week 2027-01-11",
-  "plan pool --week 2027-06-07 --as-trips",
-  "plan pool --week 2027-06-07 --as-bookings",
-]
-
 test "a child who is away isn't charged, since the file is refused" with scenarios {
-  text = one_morning + "trip 2027-01-11 am Alvarez: Ana, Ben, Mei\naway Ben: 2027-01-11\n"
+  text = one_morning_file + "trip 2027-01-11 am Alvarez: Ana, Ben, Mei\naway Ben: 2027-01-11\n"
   stderr =
     "carpool: pool:12: this contradicts line 11: Ben can't ride on 2027-01-11 am while away\n"
   expect carpool(each(any_command), text) == CommandResult { exit_code: 2, stderr }
 }
 
 test "a driver who is busy isn't counted on, since the file is refused" with scenarios {
-  text = one_morning
+  text = one_morning_file
     + "busy Alvarez: 2027-01-08 to 2027-01-12 am\ntrip 2027-01-11 am Alvarez: Ana, Ben, Mei\n"
   stderr =
     "carpool: pool:12: this contradicts line 11: Alvarez can't drive on 2027-01-11 am while busy\n"
@@ -334,7 +312,8 @@ test "a driver who is busy isn't counted on, since the file is refused" with sce
 }
 
 test "a forgotten rider on a line of their own doesn't earn a second trip" with scenarios {
-  text = one_morning + "trip 2027-01-11 am Alvarez: Ana, Ben\ntrip 2027-01-11 am Alvarez: Mei\n"
+  text =
+    one_morning_file + "trip 2027-01-11 am Alvarez: Ana, Ben\ntrip 2027-01-11 am Alvarez: Mei\n"
   stderr = "carpool: pool:12: Alvarez already has a trip on 2027-01-11 am, so list all riders on one line\n"
   expect carpool(each(any_command), text) == CommandResult { exit_code: 2, stderr }
 }
@@ -345,19 +324,8 @@ test "a name with a colon is refused at its family line" with scenarios {
     == CommandResult { exit_code: 2, stderr }
 }
 
-const four_families = """
-  family Alvarez: Ana, Luis
-  family Brown: Ben
-  family Chen: Mei
-  family Diallo: Awa
-  seats Alvarez: 4
-  seats Brown: 3
-  seats Chen: 4
-
-  """
-
 test "standings and explain ignore bookings" with scenarios {
-  driven = four_families + "trip 2027-01-04 am Brown: Ana, Ben, Mei\n"
+  driven = three_cars_file + "trip 2027-01-04 am Brown: Ana, Ben, Mei\n"
   text = driven + """
     booked 2027-01-04 pm Chen: Mei, Ben
     booked 2027-01-11 am Alvarez: Ana, Awa
@@ -383,12 +351,12 @@ test "standings and explain ignore bookings" with scenarios {
 }
 
 test "a booking by a family with no car is refused" with scenarios {
-  text = four_families + "booked 2027-01-11 am Diallo: Awa, Ben\n"
+  text = three_cars_file + "booked 2027-01-11 am Diallo: Awa, Ben\n"
   stderr = "carpool: pool:8: Diallo needs a seats line above this one\n"
   expect carpool(each(any_command), text) == CommandResult { exit_code: 2, stderr }
 }
 
-const short_week = four_families + """
+const short_week_file = three_cars_file + """
   drives Alvarez: mon to tue
   drives Brown: mon to tue
   drives Chen: mon to tue
@@ -397,7 +365,7 @@ const short_week = four_families + """
 
   """
 
-const short_week_booked = """
+const short_week_booked_lines = """
   # The week of 2027-01-11.
   booked 2027-01-11 am Alvarez: Ana, Ben, Mei
   booked 2027-01-11 pm Brown: Ben, Ana, Mei
@@ -408,7 +376,7 @@ const short_week_booked = """
   """
 
 test "a booked week stays put, and each change to it is listed" with scenarios {
-  text = short_week + short_week_booked + """
+  text = short_week_file + short_week_booked_lines + """
     busy Alvarez: 2027-01-11 am
     away Mei: 2027-01-11 pm
     needs Awa: 2027-01-11 pm, 2027-01-12 am
@@ -445,7 +413,7 @@ test "a booked week stays put, and each change to it is listed" with scenarios {
 }
 
 test "a booked car's spare seats are filled, and it passes nobody over" with scenarios {
-  text = four_families + """
+  text = three_cars_file + """
     drives Alvarez: mon
     drives Chen: mon
     needs Ana, Ben, Mei: mon
@@ -482,7 +450,7 @@ test "a booked car's spare seats are filled, and it passes nobody over" with sce
 }
 
 test "later bookings override earlier ones, and booked children keep their seats" with scenarios {
-  text = four_families + """
+  text = three_cars_file + """
     needs Ana, Luis, Ben, Mei, Awa: mon
     needs Ana, Ben, Mei: tue am
     booked 2027-01-11 am Brown: Ana, Luis, Mei, Awa
@@ -520,7 +488,7 @@ test "later bookings override earlier ones, and booked children keep their seats
 }
 
 test "bookings give way to recorded trips, absences and busy weekdays" with scenarios {
-  text = four_families + """
+  text = three_cars_file + """
     drives Alvarez: mon to tue
     drives Brown: mon to tue
     drives Chen: mon to tue
@@ -566,7 +534,7 @@ test "bookings give way to recorded trips, absences and busy weekdays" with scen
 }
 
 test "the week's cancelled bookings are listed even if no child needs a ride" with scenarios {
-  text = four_families + """
+  text = three_cars_file + """
     drives Brown: mon
     needs Ben, Mei: mon
     booked 2027-01-11 pm Chen: Mei, Ben
@@ -590,7 +558,7 @@ test "the week's cancelled bookings are listed even if no child needs a ride" wi
 }
 
 test "changes come before who is passed over, which never names a booked driver" with scenarios {
-  text = four_families + """
+  text = three_cars_file + """
     seats Diallo: 1
     drives Alvarez: mon
     drives Brown: mon
@@ -615,7 +583,7 @@ test "changes come before who is passed over, which never names a booked driver"
 }
 
 test "a booking is reported as cancelled though its family is then asked to drive" with scenarios {
-  text = one_morning + "booked 2027-01-11 am Alvarez: Ben\naway Ben: mon\n"
+  text = one_morning_file + "booked 2027-01-11 am Alvarez: Ben\naway Ben: mon\n"
   expect carpool("plan pool --week 2027-01-11", text).stdout.lines()[3..8] == [
     "mon 2027-01-11 am  Alvarez  even           2 of 3  Ana, Mei",
     "",
@@ -626,16 +594,16 @@ test "a booking is reported as cancelled though its family is then asked to driv
 }
 
 test "a plan is printed as bookings, which give the same plan when they're added" with scenarios {
-  text = short_week + short_week_booked.repeat(each(0..=2))
+  text = short_week_file + short_week_booked_lines.repeat(each(0..=2))
   stderr = "No ride on wed 2027-01-13 am for Luis: no car is free.\n"
   expect carpool("plan pool --week 2027-01-11 --as-bookings", text)
-    == CommandResult { exit_code: 1, stdout: short_week_booked, stderr }
+    == CommandResult { exit_code: 1, stdout: short_week_booked_lines, stderr }
 }
 
 test "both options print booked cars as they now stand, and no changes" with scenarios {
   (option, word, riders) =
     each(("--as-trips", "trip", "Ben, Ana, Mei"), ("--as-bookings", "booked", "Ben, Ana"))
-  text = one_morning + """
+  text = one_morning_file + """
     booked 2027-01-11 am Chen: {riders}
     booked 2027-01-11 pm Brown: Ben
     away Ben: 2027-01-11
@@ -646,12 +614,10 @@ test "both options print booked cars as they now stand, and no changes" with sce
 }
 
 test "a plan can't be printed as both trips and bookings" with scenarios {
-  result = carpool("plan pool --as-trips --as-bookings", one_morning)
+  result = carpool("plan pool --as-trips --as-bookings", one_morning_file)
   expect result.exit_code == 2 and result.stdout == ""
   expect result.stderr.contains("give --as-trips or --as-bookings, but not both")
 }
-
-const three_families = "family Alvarez: Ana\nfamily Brown: Ben\nfamily Chen: Mei\n"
 
 test "a second carried line for a family is refused, even if it agrees" with scenarios {
   text = three_families + """
@@ -726,15 +692,6 @@ test "a mistake in a line is reported before the carried standings are added up"
   expect carpool("standings pool", text) == CommandResult { exit_code: 2, stderr }
 }
 
-const five_families = """
-  family Alvarez: Ana, Luis
-  family Brown: Ben
-  family Chen: Mei
-  family Diallo: Awa, Omar
-  family Evans: Tom
-
-  """
-
 test "a new file has the standings that were carried in" with scenarios {
   text = five_families + """
     carried Alvarez: 1 1/6 behind
@@ -762,7 +719,7 @@ test "a new file has the standings that were carried in" with scenarios {
   expect carpool("standings pool", text) == CommandResult { stdout }
 }
 
-const new_year = five_families + """
+const new_year_file = five_families + """
   carried Alvarez: 1/7 behind
   carried Brown: 7/6 behind
   trip 2027-01-04 am Alvarez: Ana, Luis, Ben, Mei
@@ -787,7 +744,7 @@ test "the standings show what was carried in, wherever its line is" with scenari
 
     """
 
-  expect carpool("standings pool", new_year) == CommandResult { stdout }
+  expect carpool("standings pool", new_year_file) == CommandResult { stdout }
 }
 
 test "an explanation starts with what was carried in" with scenarios {
@@ -801,7 +758,7 @@ test "an explanation starts with what was carried in" with scenarios {
 
     """
 
-  expect carpool("explain pool Brown", new_year) == CommandResult { stdout }
+  expect carpool("explain pool Brown", new_year_file) == CommandResult { stdout }
 }
 
 test "what was carried in is explained even without trips" with scenarios {
@@ -813,7 +770,7 @@ test "what was carried in is explained even without trips" with scenarios {
 
     """
 
-  expect carpool("explain pool Diallo", new_year) == CommandResult { stdout }
+  expect carpool("explain pool Diallo", new_year_file) == CommandResult { stdout }
 }
 
 test "a family with no carried line has no row for one" with scenarios {
@@ -825,7 +782,7 @@ test "a family with no carried line has no row for one" with scenarios {
 
     """
 
-  expect carpool("explain pool Evans", new_year) == CommandResult { stdout }
+  expect carpool("explain pool Evans", new_year_file) == CommandResult { stdout }
 }
 
 test "a carried line is shown though it's even" with scenarios {
@@ -836,50 +793,18 @@ test "a carried line is shown though it's even" with scenarios {
     == "Carried in                                      even"
 }
 
-const unbooked_monday = """
-  family Alvarez: Ana, Luis
-  family Brown: Ben
-  family Chen: Mei
-  seats Alvarez: 4
-  seats Brown: 3
-  seats Chen: 3
-  drives Alvarez: mon to tue
-  drives Brown: mon to tue
-  drives Chen: mon to tue
-  needs Ana, Mei: mon
-  needs Luis, Ben: mon am
-
-  """
-
-const booked_monday = unbooked_monday + """
-  booked 2027-01-11 am Alvarez: Ana, Luis, Ben, Mei
-  booked 2027-01-11 pm Chen: Mei, Ana
-
-  """
-
-pub fn record(text: Str) -> CommandResult {
-  carpool("plan pool --week 2027-01-11 --as-trips", text)
-}
-
-pub fn refusal_of(rides: [Text]) -> CommandResult {
-  stderr = "carpool: the week can't be recorded, as these rides weren't booked:\n"
-    + rides.map(ride => "  {ride}\n").join("")
-    + "Add an away line if they didn't ride, or book again if they did.\n"
-  CommandResult { exit_code: 2, stderr }
-}
-
 test "a child who missed a booked ride isn't recorded in another car" with scenarios {
-  expect record(booked_monday + "trip 2027-01-11 am Alvarez: Ana, Luis, Ben\n")
+  expect record(monday_file + monday_booked_lines + "trip 2027-01-11 am Alvarez: Ana, Luis, Ben\n")
     == refusal_of(["mon 2027-01-11 am: Mei with Brown"])
 }
 
 test "a new needs line doesn't put a child in a booked week's trips" with scenarios {
-  expect record(booked_monday + "needs Ben: mon pm\n")
+  expect record(monday_file + monday_booked_lines + "needs Ben: mon pm\n")
     == refusal_of(["mon 2027-01-11 pm: Ben with Chen"])
 }
 
 test "a week is recorded as planned if only those around it are booked" with scenarios {
-  text = unbooked_monday + "booked 2027-01-10 pm Brown: Ben\nbooked 2027-01-18 am Brown: Ben\n"
+  text = monday_file + "booked 2027-01-10 pm Brown: Ben\nbooked 2027-01-18 am Brown: Ben\n"
   stdout = """
     # The week of 2027-01-11.
     trip 2027-01-11 am Alvarez: Ana, Luis, Ben, Mei
@@ -896,7 +821,7 @@ test "a week is booked by any line in it, even a cancelled or ignored one" with 
     "booked 2027-01-17 pm Chen: Mei\ntrip 2027-01-17 pm Chen: Mei\nbusy Alvarez: mon",
   )
 
-  expect record(one_morning + booking)
+  expect record(one_morning_file + booking)
     == refusal_of(["mon 2027-01-11 am: Ben, Ana, Mei with Brown"])
 }
 
@@ -935,7 +860,7 @@ test "booking names a child with no ride on standard error too" with scenarios {
 }
 
 test "absences and cancellations are recorded, and a child with no ride is named" with scenarios {
-  text = booked_monday + """
+  text = monday_file + monday_booked_lines + """
     trip 2027-01-11 am Alvarez: Ana, Luis, Ben
     away Mei: 2027-01-11 am
     away Ana: 2027-01-11 pm
@@ -956,7 +881,7 @@ test "absences and cancellations are recorded, and a child with no ride is named
 }
 
 test "each car that's added to a booked week is among the changes" with scenarios {
-  text = booked_monday + """
+  text = monday_file + monday_booked_lines + """
     busy Alvarez: 2027-01-11 am
     needs Ben: 2027-01-11 pm
     needs Ana, Ben: 2027-01-12 am
@@ -1006,7 +931,7 @@ test "two children who are written as one don't share a seat" with scenarios {
 }
 
 test "recording asks which week is meant" with scenarios {
-  result = carpool("plan pool --as-trips", unbooked_monday)
+  result = carpool("plan pool --as-trips", monday_file)
   expect result.exit_code == 2 and result.stdout == ""
   expect result.stderr.contains("give --week with --as-trips")
 }

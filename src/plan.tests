@@ -4,7 +4,7 @@ import ./calendar
 import ./pool { names }
 import ./pool_file
 
-const three_families = """
+const three_drivers = """
   family A: Ann
   family B: Ben
   family C: Cy
@@ -42,7 +42,7 @@ fn planned(text: Str) -> List<Text> {
 }
 
 test "the turn moves on within the week" {
-  expect planned(three_families + "needs Ann, Ben, Cy: mon to tue") == [
+  expect planned(three_drivers + "needs Ann, Ben, Cy: mon to tue") == [
     "mon am A: Ann, Ben, Cy",
     "mon pm B: Ann, Ben, Cy",
     "tue am C: Ann, Ben, Cy",
@@ -51,40 +51,40 @@ test "the turn moves on within the week" {
 }
 
 test "the family furthest behind drives, unless it's busy" {
-  text = three_families
+  text = three_drivers
     + "needs Ann, Ben: mon am\ntrip 2027-01-04 am A: Ben, Cy\ntrip 2027-01-04 pm A: Cy\n"
   expect planned(text) == ["mon am C: Ann, Ben"]
   expect planned(text + "busy C: 2027-01-11 am") == ["mon am B: Ann, Ben"]
 }
 
 test "a tie goes to a family whose child is riding" {
-  expect planned(three_families + "needs Ben, Cy: mon am") == ["mon am B: Ben, Cy"]
+  expect planned(three_drivers + "needs Ben, Cy: mon am") == ["mon am B: Ben, Cy"]
 }
 
 test "a second car is added for a fourth child" {
-  expect planned(three_families + "family D: Di\nneeds Ann, Ben, Cy, Di: fri pm")
+  expect planned(three_drivers + "family D: Di\nneeds Ann, Ben, Cy, Di: fri pm")
     == ["fri pm A: Ann, Cy, Di", "fri pm B: Ben"]
 }
 
 test "the car that's listed first is filled first, on any day and at any standing" {
   day = each("mon", "tue", "wed", "thu", "fri")
   history = each("", "trip 2027-01-04 am C: Ann")
-  text = three_families + "family D: Di\nneeds Ann, Ben, Cy, Di: {day} pm\n{history}"
+  text = three_drivers + "family D: Di\nneeds Ann, Ben, Cy, Di: {day} pm\n{history}"
   expect planned(text) == ["{day} pm A: Ann, Cy, Di", "{day} pm B: Ben"]
 }
 
 test "children are named if nobody can drive" {
-  expect planned(three_families + "needs Ann, Cy: sat am") == ["sat am no ride: Ann, Cy"]
+  expect planned(three_drivers + "needs Ann, Cy: sat am") == ["sat am no ride: Ann, Cy"]
 }
 
 test "if seats run short, the family furthest behind goes without" {
-  text = three_families
+  text = three_drivers
     + "family D: Di\nneeds Ann, Ben, Cy, Di: sat am\ndrives A: sat\ntrip 2027-01-04 am C: Ben"
   expect planned(text) == ["sat am A: Ann, Cy, Di", "sat am no ride: Ben"]
 }
 
 test "if seats run short, a driver's child who doesn't fit in their own car still comes first" {
-  text = three_families + """
+  text = three_drivers + """
     family D: Di, Dot
     family E: Eve
     seats D: 1
@@ -98,18 +98,18 @@ test "if seats run short, a driver's child who doesn't fit in their own car stil
 }
 
 test "a child who is away or off school gets no seat" {
-  text = three_families + "needs Ann, Ben: mon to tue am\naway Ben: 2027-01-11\nclosed: 2027-01-12"
+  text = three_drivers + "needs Ann, Ben: mon to tue am\naway Ben: 2027-01-11\nclosed: 2027-01-12"
   expect planned(text) == ["mon am A: Ann"]
 }
 
 test "a recorded trip isn't planned again, and its driver isn't asked twice" {
-  text = three_families
+  text = three_drivers
     + "needs Ann, Ben, Cy: mon am\ntrip 2027-01-04 am C: Ann\ntrip 2027-01-04 pm C: Ann\n"
   expect planned(text + "trip 2027-01-11 am A: Ann, Ben, Cy").is_empty()
   expect planned(text + "trip 2027-01-11 am A: Ann, Ben") == ["mon am B: Cy"]
 }
 
-const monday_morning = three_families + "needs Ann, Ben, Cy: mon am\n"
+const monday_morning = three_drivers + "needs Ann, Ben, Cy: mon am\n"
 
 // Plans that morning with these bookings, such as "A: Ann", and the lines in `rest`.
 fn booked(cars: [Str], rest: Str = "") -> List<Text> {
@@ -124,7 +124,7 @@ test "a booked car goes out of turn, and its spare seats count before a car is a
 
 test "a booked car goes though it's needless, or outside its drives times" {
   expect booked(["C: Ann", "B: Ben, Cy"]) == ["mon am C: Ann", "mon am B: Ben, Cy"]
-  expect planned(three_families + "needs Ann: sat am\nbooked 2027-01-16 am B: Ann")
+  expect planned(three_drivers + "needs Ann: sat am\nbooked 2027-01-16 am B: Ann")
     == ["sat am B: Ann"]
 }
 
@@ -141,7 +141,7 @@ test "a child doesn't go back to an earlier booking, whatever becomes of the lat
 }
 
 test "a child who doesn't need the ride leaves before the last listed do" {
-  text = three_families + """
+  text = three_drivers + """
     family D: Di
     needs Ann, Ben, Cy, Di: sat am
     booked 2027-01-16 am A: Di, Cy, Ben, Ann
@@ -164,7 +164,7 @@ test "a car with no seats doesn't go, though it's booked" {
 }
 
 test "a tie goes to a family whose child is riding, even in a booked car" {
-  text = three_families + """
+  text = three_drivers + """
     family D: Di
     seats D: 1
     needs Cy, Di: mon am
@@ -175,7 +175,7 @@ test "a tie goes to a family whose child is riding, even in a booked car" {
 }
 
 test "if seats run short, a booked driver's child comes before a family that's further ahead" {
-  text = three_families + """
+  text = three_drivers + """
     family D: Di
     family E: Eve
     seats D: 1
@@ -189,7 +189,7 @@ test "if seats run short, a booked driver's child comes before a family that's f
 }
 
 test "a booked car counts toward the standings from its own run on" {
-  expect planned(three_families + "needs Ann, Ben, Cy: mon, tue am\nbooked 2027-01-11 pm A: Ann")
+  expect planned(three_drivers + "needs Ann, Ben, Cy: mon, tue am\nbooked 2027-01-11 pm A: Ann")
     == ["mon am A: Ann, Ben, Cy", "mon pm A: Ann, Ben, Cy", "tue am B: Ann, Ben, Cy"]
 }
 
