@@ -17,6 +17,17 @@ def carpool(command, lines, *options):
     return subprocess.run(arguments, check=True, stdout=subprocess.PIPE, encoding="utf-8").stdout
 
 
+def family_lines(family, seats, needs="mon to fri", child_count=1):
+    """A family that can drive on any weekday. If it's named A, its children are A-1, A-2 and so on."""
+    children = ", ".join(f"{family}-{number}" for number in range(1, child_count + 1))
+    return [
+        f"family {family}: {children}",
+        f"seats {family}: {seats}",
+        f"drives {family}: mon to fri",
+        f"needs {children}: {needs}",
+    ]
+
+
 def printed_standings(lines):
     standings = {}
     for row in carpool("standings", lines).splitlines()[3:-2]:
@@ -64,12 +75,7 @@ def following_the_plan_keeps_a_year_fair():
     habits = {"A": "mon to fri", "B": "mon to fri am", "C": "mon, wed, fri", "D": "tue, thu", "E": "mon to fri pm"}
     lines = []
     for family, habit in habits.items():
-        lines += [
-            f"family {family}: {family}-1",
-            f"seats {family}: {2 if family in 'BE' else 4}",
-            f"drives {family}: mon to fri",
-            f"needs {family}-1: {habit}",
-        ]
+        lines += family_lines(family, seats=2 if family in "BE" else 4, needs=habit)
 
     for week in range(40):
         monday = date(2027, 1, 4) + timedelta(weeks=week)
@@ -84,12 +90,7 @@ def a_year_of_booking_changing_and_recording_keeps_each_promise():
     rng = random.Random(3)
     lines = []
     for family in "ABCDE":
-        lines += [
-            f"family {family}: {family}-1",
-            f"seats {family}: 3",
-            f"drives {family}: mon to fri",
-            f"needs {family}-1: mon to fri",
-        ]
+        lines += family_lines(family, seats=3)
 
     for week in range(40):
         monday = date(2027, 1, 4) + timedelta(weeks=week)
@@ -109,12 +110,7 @@ def a_new_file_each_week_gives_the_same_plans():
     rng = random.Random(4)
     lines = []
     for family in "ABCDE":
-        lines += [
-            f"family {family}: {family}-1",
-            f"seats {family}: {rng.randint(2, 5)}",
-            f"drives {family}: mon to fri",
-            f"needs {family}-1: mon to {rng.choice(['wed', 'thu', 'fri'])}",
-        ]
+        lines += family_lines(family, seats=rng.randint(2, 5), needs=f"mon to {rng.choice(['wed', 'thu', 'fri'])}")
 
     lines += ["carried A: 1/7 behind", "carried B: 7/6 behind", "carried C: 1 2/4 ahead", "carried D: 4/21 behind"]
     fresh = list(lines)
@@ -134,12 +130,7 @@ def a_large_pool_with_a_long_history_stays_exact():
     children = [f"{family}-{number}" for family in families for number in (1, 2)]
     lines = []
     for family in families:
-        lines += [
-            f"family {family}: {family}-1, {family}-2",
-            f"seats {family}: {rng.randint(2, 7)}",
-            f"drives {family}: mon to fri",
-            f"needs {family}-1, {family}-2: mon to fri",
-        ]
+        lines += family_lines(family, seats=rng.randint(2, 7), child_count=2)
 
     for day in range(20_000):
         when = date(1970, 1, 1) + timedelta(day)
