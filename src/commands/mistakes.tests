@@ -52,6 +52,15 @@ test "a driver who is busy isn't counted on, since the file is refused" with sce
   expect carpool(each(any_command), text) == CommandResult { exit_code: 2, stderr }
 }
 
+test "a trip on a day that school was closed is refused" with scenarios {
+  text = three_families + "trip 2027-01-04 pm Alvarez: Ana, Ben\nclosed: 2027-01-01 to 2027-01-04\n"
+  reason = "there can't be a trip on 2027-01-04 pm while school is closed"
+  expect carpool(each(any_command), text) == CommandResult {
+    exit_code: 2,
+    stderr: "carpool: pool:5: this contradicts line 4: {reason}\n",
+  }
+}
+
 test "a forgotten rider on a line of their own doesn't earn a second trip" with scenarios {
   text =
     one_morning_file + "trip 2027-01-11 am Alvarez: Ana, Ben\ntrip 2027-01-11 am Alvarez: Mei\n"
@@ -86,7 +95,8 @@ test "a carried fraction with a zero denominator is refused" with scenarios {
 }
 
 test "carried standings that don't add up to zero are refused at the last of them" with scenarios {
-  text = three_families + "carried Chen: 1 1/6 behind\ncarried Brown: 1 ahead\nseats Chen: 3\n"
+  rest = each("", "seats Chen: 3\n")
+  text = three_families + "carried Chen: 1 1/6 behind\ncarried Brown: 1 ahead\n{rest}"
   stderr = "carpool: pool:5: the carried standings have to add up to zero, but come to 1/6 behind\n"
   expect carpool(each(any_command), text) == CommandResult { exit_code: 2, stderr }
 }

@@ -211,3 +211,27 @@ test "a carried line is shown though it's even" with scenarios {
   expect carpool("explain pool Chen", text).stdout.lines()[3]
     == "Carried in                                      even"
 }
+
+test "old trips that are left beside their carried lines count twice" with scenarios {
+  text = three_families + """
+    trip 2027-01-04 am Alvarez: Ana, Ben, Mei
+    carried Alvarez: 2/3 ahead
+    carried Brown: 1/3 behind
+    carried Chen: 1/3 behind
+
+    """
+
+  stdout = """
+    Standings after 1 trip
+
+    Family   Standing     Carried     Drove  Used  Shares used
+    Brown    2/3 behind   1/3 behind  0      1/3   1 × 1/3
+    Chen     2/3 behind   1/3 behind  0      1/3   1 × 1/3
+    Alvarez  1 1/3 ahead  2/3 ahead   1      1/3   1 × 1/3
+
+    A standing is what a family carried in, plus the trips that it drove, less its shares of the runs that it used.
+
+    """
+
+  expect carpool("standings pool", text) == CommandResult { stdout }
+}
