@@ -84,6 +84,20 @@ test complaint {
   "trip 2027-01-04 pm Van Dyke: Zoë"   => "accepted"
 }
 
+test "which of two mistakes in one line is reported" {
+  expect complaint("needs Mei, Ben: soon") == `no child above is named "Mei"`
+  expect complaint("{each("needs", "away")} Ben, Mei: soon").starts_with(`"soon" isn't a time`)
+  expect complaint("{each("drives", "busy")} Brown: soon")
+    == "Brown needs a seats line above this one"
+  expect complaint("seats Chen: 3, 4") == `expected a line like "seats Alvarez: 4"`
+  expect complaint("seats Van Dyke: many") == "Van Dyke already has a seats line"
+  expect complaint("carried Chen: lots") == `no family above is named "Chen"`
+  expect complaint("trip soon noon Chen: Mei") == `"soon" isn't a date like 2027-01-04`
+  expect complaint("trip 2027-01-05 am Brown: Ben, Ben, Mei")
+    == "Ben already has a seat on 2027-01-05 am"
+  expect complaint("family Chen: Mei & Jo:Jo") == "a name can't hold a colon"
+}
+
 test "a booking is read like a trip, but isn't one" {
   pool = parse(sample + "\nBooked 2027-01-14 PM van dyke: ben, Zoë")
   riders: List<Child> = [Child { name: "Ben", family: 1 }, Child { name: "Zoë", family: 0 }]
