@@ -1,28 +1,12 @@
-// Reads the organizer's file, in which each line has the form "KEYWORD SUBJECT: ITEM, ITEM".
-import time { Date }
+// Reads the organizer's file, and checks each line against the others.
 import unicode
 import ./absences { Absence, Absent, first_contradiction }
-import ./calendar { Leg, Period, Run }
+import ./calendar { Period, Run }
 import ./carried { Carried, parse_standing }
+import ./line { Line, Mistake }
 import ./pool { Child, Family, FamilyId, Passenger, Pool, Trip }
 
 pub data BadLine { number: Int, message: Text }
-
-// What's wrong with a line, before its number is known.
-data Mistake { message: Text }
-
-table Keyword | example: Str {
-  family      | "family Alvarez: Ana, Luis"
-  seats       | "seats Alvarez: 4"
-  drives      | "drives Alvarez: mon to wed, fri pm"
-  busy        | "busy Alvarez: 2027-01-13 am"
-  needs       | "needs Ana, Luis: mon to thu, fri am"
-  away        | "away Ana: 2027-01-12"
-  closed      | "closed: 2027-02-15 to 2027-02-19"
-  trip        | "trip 2027-01-04 am Alvarez: Ana, Ben"
-  booked      | "booked 2027-01-14 am Brown: Ben, Mei"
-  carried     | "carried Alvarez: 1 1/6 behind"
-}
 
 // The Maps give each name's position in the pool, by its `unicode.name_key`.
 type Reader {
@@ -52,8 +36,8 @@ pub fn parse(text: Str) -> Pool {
 
   var reader = Reader {}
   plain = with_plain_line_breaks(text)
-  for index, line in plain.lines() {
-    content = unicode.trim(line.cut('#').0)
+  for index, written in plain.lines() {
+    content = unicode.trim(written.cut('#').0)
     if content.is_empty() { continue }
     reader.read_line(content, number: index + 1) catch e {
       reader.check_trips()  // A contradiction above this line is the first mistake.
@@ -93,85 +77,20 @@ fn with_plain_line_breaks(text: Str) -> Text {
   plain
 }
 
-fn Reader.read_line(edit self, line: Str, number: Int) {
-  (head, after_colon) = line.cut(':')
-  words = head.words().list()
-  keyword = Keyword.from_name((words.first() else "").lower_ascii()) else {
-    keywords = Keyword.all.map(known => known.name).join(", ")
-    fail Mistake { message: "a line has to start with one of: {keywords}" }
+fn Reader.read_line(edit self, text: Str, number: Int) {
+  line = Line.parse(text, number)
+  match line.keyword {
+    :family => @add_family(line)
+    :seats => @set_seats(line)
+    :drives => @add_drives(line)
+    :busy => @add_busy(line)
+    :needs => @add_needs(line)
+    :away => @add_away(line)
+    :closed => @add_closed(line)
+    :trip => @add_trip(line)
+    :booked => @add_booking(line)
+    :carried => @set_carried(line)
   }
-
-  malformed = Mistake { message: "expected a line like \"{keyword.example}\"" }
-  subject = words[1..].join(" ")
-  items = split_list(after_colon else "")
-  if items.has("") or subject.is_empty() != (keyword == :closed) { fail malformed }
-
-  match keyword {
-    :family => @add_family(subject, items)
-    :seats => {
-      [count] = items else fail malformed
-      @set_seats(subject, count)
-    }
-    :drives | :busy => {
-      id = @car_owner_id(subject)
-      edit family = @pool.families[id]
-      edit periods = if keyword == :drives {
-        family.driving.usual
-      } else {
-        family.driving.exceptions
-      }
-
-      periods.append(parse_periods(items))
-      if keyword == :busy { @add_absences(number, :driver(id), items) }
-    }
-    :needs | :away => {
-      var children = List<Child>()
-      for name in split_list(subject) {
-        id = @passenger_id(name)
-        children.push(@pool.passengers[id].child)
-        edit needs = @pool.passengers[id].needs
-        edit periods = if keyword == :needs { needs.usual } else { needs.exceptions }
-        periods.append(parse_periods(items))
-      }
-
-      if keyword == :away { @add_absences(number, :riders(children), items) }
-    }
-    :closed => {
-      @pool.closures.append(parse_periods(items))
-      @add_absences(number, :everyone, items)
-    }
-    :trip | :booked => {
-      [_, date, leg, _, ..] = words else fail malformed
-      run = Run {
-        date: Date.parse(date)
-          else fail Mistake { message: "\"{date}\" isn't a date like 2027-01-04" },
-        leg: Leg.from_name(leg.lower_ascii()) else fail malformed,
-      }
-
-      driver_name = words[3..].join(" ")
-      if keyword == :trip {
-        @add_trip(run, driver_name, items)
-        @trip_lines.push(number)
-      } else {
-        @add_booking(run, driver_name, items)
-      }
-    }
-    :carried => {
-      [standing] = items else fail malformed
-      @set_carried(subject, standing, number)
-    }
-  }
-}
-
-// Splits at commas, and leaves single spaces between each item's words.
-fn split_list(text: Str) -> List<Text> {
-  text.split(',').map(item => unicode.trim(item).words().list().join(" "))
-}
-
-fn parse_periods(items: [Text]) -> List<Period> {
-  items.map(item => Period.parse(item) else fail Mistake {
-    message: "\"{item}\" isn't a time like \"mon\", \"mon to fri am\" or \"2027-01-12 pm\"",
-  })
 }
 
 fn Reader.family_id(self, name: Str) -> FamilyId {
@@ -223,12 +142,12 @@ fn is_part_of_word(char: Char) -> Bool {
   unicode.is_letter(char) or unicode.is_digit(char) or unicode.category(char) == :nonspacing_mark
 }
 
-fn Reader.add_family(edit self, name: Str, children: [Text]) {
+fn Reader.add_family(edit self, line: Line) {
   family = @pool.families.size
-  @family_ids.put(new_name_key(name, @family_ids), family)
-  @pool.families.push(Family { name })
+  @family_ids.put(new_name_key(line.subject, @family_ids), family)
+  @pool.families.push(Family { name: line.subject })
 
-  for child in children {
+  for child in line.items {
     key = new_name_key(child, @passenger_ids)
     if joins_names(child) {
       fail Mistake {
@@ -241,8 +160,9 @@ fn Reader.add_family(edit self, name: Str, children: [Text]) {
   }
 }
 
-fn Reader.set_seats(edit self, name: Str, count: Str) {
-  id = @family_id(name)
+fn Reader.set_seats(edit self, line: Line) {
+  count = line.only_item()
+  id = @family_id(line.subject)
   edit family = @pool.families[id]
   if family.seats is not none {
     fail Mistake { message: "{family.name} already has a seats line" }
@@ -253,25 +173,52 @@ fn Reader.set_seats(edit self, name: Str, count: Str) {
   family.seats = seats
 }
 
-fn Reader.set_carried(edit self, name: Str, standing: Str, line_number: Int) {
-  id = @family_id(name)
-  edit family = @pool.families[id]
-  if family.carried is not none {
-    fail Mistake { message: "{family.name} already has a carried line" }
-  }
-
-  amount = parse_standing(standing) else fail Mistake {
-    message: "\"{standing}\" isn't a standing like \"even\", \"2 ahead\" or \"1 1/6 behind\"",
-  }
-
-  family.carried = Carried { amount, line_number }
+fn Reader.add_drives(edit self, line: Line) {
+  id = @car_owner_id(line.subject)
+  @pool.families[id].driving.usual.append(line.periods())
 }
 
-fn Reader.add_absences(edit self, line_number: Int, who: Absent, times: [Text]) {
-  for period in parse_periods(times) { @absences.push(Absence { line_number, who, period }) }
+fn Reader.add_busy(edit self, line: Line) {
+  id = @car_owner_id(line.subject)
+  periods = line.periods()
+  @pool.families[id].driving.exceptions.extend(periods)
+  @add_absences(line, :driver(id), periods)
 }
 
-fn Reader.add_trip(edit self, run: Run, driver_name: Str, rider_names: [Text]) {
+fn Reader.add_needs(edit self, line: Line) {
+  (ids, periods) = @passengers_and_periods(line)
+  for id in ids { @pool.passengers[id].needs.usual.extend(periods) }
+}
+
+fn Reader.add_away(edit self, line: Line) {
+  (ids, periods) = @passengers_and_periods(line)
+  for id in ids { @pool.passengers[id].needs.exceptions.extend(periods) }
+  @add_absences(line, :riders(ids.map(id => @pool.passengers[id].child)), periods)
+}
+
+// A mistake in the times is reported after one in the first name, and before one in any other.
+fn Reader.passengers_and_periods(self, line: Line) -> (List<Size>, List<Period>) {
+  names = line.child_names()
+  var ids: List<Size> = [@passenger_id(names[0])]
+  periods = line.periods()
+  for name in names[1..] { ids.push(@passenger_id(name)) }
+  (ids, periods)
+}
+
+fn Reader.add_closed(edit self, line: Line) {
+  periods = line.periods()
+  @pool.closures.extend(periods)
+  @add_absences(line, :everyone, periods)
+}
+
+fn Reader.add_absences(edit self, line: Line, who: Absent, periods: [Period]) {
+  for period in periods {
+    @absences.push(Absence { line_number: line.number, who, period })
+  }
+}
+
+fn Reader.add_trip(edit self, line: Line) {
+  (run, driver_name) = line.run_and_driver_name()
   driver = @family_id(driver_name)
   if not @cars_taken.add((run, driver)) {
     name = @pool.families[driver].name
@@ -279,7 +226,7 @@ fn Reader.add_trip(edit self, run: Run, driver_name: Str, rider_names: [Text]) {
   }
 
   var riders = List<Child>()
-  for name in rider_names {
+  for name in line.items {
     id = @passenger_id(name)
     child = @pool.passengers[id].child
 
@@ -292,17 +239,34 @@ fn Reader.add_trip(edit self, run: Run, driver_name: Str, rider_names: [Text]) {
   }
 
   @pool.trips.push(Trip { run, driver, riders })
+  @trip_lines.push(line.number)
 }
 
 // A booking is only a promise, so it's never checked against another line. The plan settles that.
-fn Reader.add_booking(edit self, run: Run, driver_name: Str, rider_names: [Text]) {
+fn Reader.add_booking(edit self, line: Line) {
+  (run, driver_name) = line.run_and_driver_name()
   driver = @car_owner_id(driver_name)
   var riders = List<Child>()
-  for name in rider_names {
+  for name in line.items {
     child = @pool.passengers[@passenger_id(name)].child
     if riders.has(child) { fail Mistake { message: "{child.name} is listed twice" } }
     riders.push(child)
   }
 
   @pool.bookings.push(Trip { run, driver, riders })
+}
+
+fn Reader.set_carried(edit self, line: Line) {
+  standing = line.only_item()
+  id = @family_id(line.subject)
+  edit family = @pool.families[id]
+  if family.carried is not none {
+    fail Mistake { message: "{family.name} already has a carried line" }
+  }
+
+  amount = parse_standing(standing) else fail Mistake {
+    message: "\"{standing}\" isn't a standing like \"even\", \"2 ahead\" or \"1 1/6 behind\"",
+  }
+
+  family.carried = Carried { amount, line_number: line.number }
 }

@@ -1,3 +1,6 @@
+import time { Date }
+import ./calendar { Leg }
+
 const sample = """
   # Two families.
   family Van  Dyke: Zoë, Mary Jo  # with spaces in their names
