@@ -4,6 +4,7 @@ import ./absences { Absence, Absent, first_contradiction }
 import ./calendar { Period, Run }
 import ./carried { Carried, parse_standing }
 import ./line { Line, Mistake }
+import ./new_names
 import ./pool { Child, Family, FamilyId, Passenger, Pool, Trip }
 
 pub data BadLine { number: Int, message: Text }
@@ -113,49 +114,13 @@ fn Reader.passenger_id(self, name: Str) -> Size {
     else fail Mistake { message: "no child above is named \"{name}\"" }
 }
 
-// Names are printed as they are, and have to read back the same from a trip line.
-fn new_name_key(name: Str, taken: Map<Text, Size>) -> Text {
-  if name.chars.any(char => char == ',' or char.is_unsafe_to_print()) {
-    fail Mistake { message: "a name can't hold a comma or a control character" }
-  }
-
-  // A needs or away line would end its list of names there.
-  if name.has(':') { fail Mistake { message: "a name can't hold a colon" } }
-
-  key = unicode.name_key(name)
-  if taken.has(key) {
-    fail Mistake { message: "the name \"{name}\" is already in use" }
-  }
-
-  key
-}
-
-// Two children who were read as one would share a seat.
-fn joins_names(name: Str) -> Bool {
-  words = unicode.split_where(name, char => not is_part_of_word(char))
-  words.any(word => word.equals_no_case_ascii("and"))
-    or name.chars.any(char => char is '&' | '+' | '/' | ';' | '，' | '、')
-}
-
-// An accent may be typed as a mark of its own, after its letter.
-fn is_part_of_word(char: Char) -> Bool {
-  unicode.is_letter(char) or unicode.is_digit(char) or unicode.category(char) == :nonspacing_mark
-}
-
 fn Reader.add_family(edit self, line: Line) {
   family = @pool.families.size
-  @family_ids.put(new_name_key(line.subject, @family_ids), family)
+  @family_ids.put(new_names.family_key(line.subject, @family_ids), family)
   @pool.families.push(Family { name: line.subject })
 
   for child in line.items {
-    key = new_name_key(child, @passenger_ids)
-    if joins_names(child) {
-      fail Mistake {
-        message: "\"{child}\" looks like more than one child, so put a comma between children",
-      }
-    }
-
-    @passenger_ids.put(key, @pool.passengers.size)
+    @passenger_ids.put(new_names.child_key(child, @passenger_ids), @pool.passengers.size)
     @pool.passengers.push(Passenger { child: Child { name: child, family } })
   }
 }
