@@ -1,28 +1,35 @@
 // Finds a trip that an away, busy or closed line says couldn't have happened.
 import ./calendar { Period }
-import ./pool { Child, FamilyId, Pool, Trip, names }
+import ./pool { Child, Family, FamilyId, Trip, names }
 
 pub type Absent = riders(List<Child>) | driver(FamilyId) | everyone
 
 // One of the times on an away, busy or closed line.
 pub data Absence { line_number: Int, who: Absent, period: Period }
 
+pub data TripLine { line_number: Int, trip: Trip }
+
 pub data Contradiction { earlier_line: Int, later_line: Int, reason: Text }
 
-// Returns the first that a reader of the file would meet. `trip_lines` has each trip's line number.
-pub fn first_contradiction(pool: Pool, trip_lines: [Int], absences: [Absence]) -> Contradiction? {
+// Returns the first that a reader of the file would meet.
+pub fn first_contradiction(
+  families: [Family],
+  lines: [TripLine],
+  absences: [Absence],
+) -> Contradiction? {
   // A long history has many of both, so an absence is only compared with the trips on its dates.
-  by_date = pool.trips.sorted_indexes((a, b) => a.run.date < b.run.date)
+  by_date = lines.sorted_indexes((a, b) => a.trip.run.date < b.trip.run.date)
   var first: Contradiction? = none
   for absence in absences {
     // A weekly absence may have begun after the trip.
     :dated(from, to) = absence.period.days else continue
-    start = by_date.partition_point(index => pool.trips[index].run.date < from)
-    end = by_date.partition_point(index => pool.trips[index].run.date <= to)
+    start = by_date.partition_point(index => lines[index].trip.run.date < from)
+    end = by_date.partition_point(index => lines[index].trip.run.date <= to)
     for index in by_date[start..end] {
-      reason = absence.objection_to(pool.trips[index], pool) else continue
-      earlier_line = min(absence.line_number, trip_lines[index])
-      later_line = max(absence.line_number, trip_lines[index])
+      line = lines[index]
+      reason = absence.objection_to(line.trip, families) else continue
+      earlier_line = min(absence.line_number, line.line_number)
+      later_line = max(absence.line_number, line.line_number)
       if first is some(other)
           and (other.later_line, other.earlier_line) <= (later_line, earlier_line) {
         continue
@@ -35,7 +42,7 @@ pub fn first_contradiction(pool: Pool, trip_lines: [Int], absences: [Absence]) -
   first
 }
 
-fn Absence.objection_to(self, trip: Trip, pool: Pool) -> Text? {
+fn Absence.objection_to(self, trip: Trip, families: [Family]) -> Text? {
   if not @period.covers(trip.run) { return none }
   match @who {
     :riders(children) => {
@@ -45,7 +52,7 @@ fn Absence.objection_to(self, trip: Trip, pool: Pool) -> Text? {
     }
     :driver(family) => {
       if trip.driver != family { return none }
-      "{pool.families[family].name} can't drive on {trip.run} while busy"
+      "{families[family].name} can't drive on {trip.run} while busy"
     }
     :everyone => "there can't be a trip on {trip.run} while school is closed"
   }

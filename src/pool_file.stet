@@ -1,6 +1,6 @@
 // Reads the organizer's file, and checks each line against the others.
 import unicode
-import ./absences { Absence, Absent, first_contradiction }
+import ./absences { Absence, Absent, TripLine, first_contradiction }
 import ./calendar { Period, Run }
 import ./carried { Carried, parse_standing }
 import ./line { Line, Mistake }
@@ -9,20 +9,21 @@ import ./pool { Child, Family, FamilyId, Passenger, Pool, Trip }
 
 pub data BadLine { number: Int, message: Text }
 
-// The Maps give each name's position in the pool, by its `unicode.name_key`.
+// The Maps give each name's position in the pool, by its `unicode.name_key`. The trips only go
+// into the pool at the end, once they've been checked and their line numbers aren't needed.
 type Reader {
   pool: Pool = Pool {},
   family_ids: Map<Text, FamilyId> = Map(),
   passenger_ids: Map<Text, Size> = Map(),
   seats_taken: Set<(Run, Size)> = Set(),
   cars_taken: Set<(Run, FamilyId)> = Set(),
-  trip_lines: List<Int> = [],
+  trip_lines: List<TripLine> = [],
   absences: List<Absence> = [],
 }
   claim @pool.lists_each_child_once()
   claim @pool.repeats_no_child_in_a_booking()
-  claim @pool.has_one_trip_per_driver_and_run()
-  claim every trip in @pool.trips { @cars_taken.has((trip.run, trip.driver)) }
+  claim @trip_lines.all_distinct(line => (line.trip.run, line.trip.driver))
+  claim every line in @trip_lines { @cars_taken.has((line.trip.run, line.trip.driver)) }
   claim every passenger in @pool.passengers {
     @passenger_ids.has(unicode.name_key(passenger.child.name))
   }
@@ -47,12 +48,22 @@ pub fn parse(text: Str) -> Pool {
   }
 
   reader.check_trips()
-  reader.pool
+  Reader { pool, trip_lines, .. } = take reader
+  Pool { ..pool, trips: without_line_numbers(trip_lines) }
+}
+
+// This moves the trips, where `map` would copy every rider of a long history.
+fn without_line_numbers(take lines: List<TripLine>) -> List<Trip> {
+  claim result == (old lines).map(line => line.trip)
+
+  var trips = List<Trip>()
+  for line in take lines { trips.push(line.trip) }
+  trips
 }
 
 // Only the organizer knows which of two lines is right, so neither one wins.
 fn Reader.check_trips(self) {
-  if first_contradiction(@pool, @trip_lines, @absences) is some(found) {
+  if first_contradiction(@pool.families, @trip_lines, @absences) is some(found) {
     fail BadLine {
       number: found.later_line,
       message: "this contradicts line {found.earlier_line}: {found.reason}",
@@ -203,8 +214,7 @@ fn Reader.add_trip(edit self, line: Line) {
     riders.push(child)
   }
 
-  @pool.trips.push(Trip { run, driver, riders })
-  @trip_lines.push(line.number)
+  @trip_lines.push(TripLine { line_number: line.number, trip: Trip { run, driver, riders } })
 }
 
 // A booking is only a promise, so it's never checked against another line. The plan settles that.
