@@ -4,10 +4,11 @@ import io
 import system
 import time { Date }
 import zone
+import ./bookings { are_honored }
 import ./calendar
 import ./ledger { Ledger, Unbalanced, WrongShares }
-import ./plan
-import ./plan_report
+import ./plan { Proposal }
+import ./plan_report { LineKind }
 import ./pool { Pool }
 import ./pool_file
 import ./standings
@@ -34,6 +35,11 @@ PlanOptions is cli.Cli {
   week as "--week DATE", as_trips as "--as-trips", as_bookings as "--as-bookings"
 }
 
+// The two flags are read here, and nowhere else. It's none for a plain plan.
+fn PlanOptions.line_kind(self) -> LineKind? {
+  if @as_trips { :trip } else if @as_bookings { :booked } else { none }
+}
+
 // Trips are only ever written for a week that the organizer named.
 claim before plan_report.file_lines(_, _, proposals, kind) {
   kind != :trip or any cli.read<Options>(_, _, _, _, _) returned options {
@@ -47,7 +53,13 @@ const child_has_no_ride: u8 = 1
 const bad_input: u8 = 2
 const broke_down: u8 = 3
 
+const error_prefix: LogLine = "carpool:"
+
+// Its message is printed as one line, and is cut off at 1,000 bytes.
 data Failure { exit_code: u8, message: Text }
+
+// A week that can't be recorded. Its lines are printed whole, since they have to name every child.
+data Refusal { lines: Text }
 
 fn read_pool(file: cli.File) -> Pool {
   text = io.read_text(file.path()) catch e {
@@ -91,40 +103,73 @@ fn a_week_from_today() -> Date {
   local.to_local(Clock.now()).date.plus_days(7) else panic("the clock is past the year 9999")
 }
 
-// Returns the exit code.
-fn print_plan(pool: Pool, file: cli.File, options: PlanOptions) -> u8 {
-  proved require pool.lists_each_child_once(), pool.repeats_no_child_in_a_booking()
+// `now` is the ledger before the week, and `after` is what it will be if the plan is followed.
+data PlannedWeek { monday: Date, proposals: List<Proposal>, now: Ledger, after: Ledger }
 
-  date = options.week else a_week_from_today()
-  now = ledger_of(pool, file)
-  var after = copy now
-  proposals = plan.propose(pool, edit after, calendar.week_of(date))
-  if options.as_trips and not plan.can_record(pool, proposals) {
-    // A Failure's message would be cut off at 1,000 bytes, and this has to name every child.
-    io.print_error("carpool: {plan_report.refusal_to_record(pool, proposals)}")
-    return bad_input
-  }
+spec fn PlannedWeek.honors_bookings(self, pool: Pool) -> Bool {
+  every proposal in @proposals { are_honored(pool, proposal.run, proposal.seating.cars) }
+}
 
-  if options.as_trips or options.as_bookings {
-    // The lines usually go into the file unseen. These come first, in case that fails partway.
-    for notice in plan_report.no_ride_notices(proposals) { io.print_error(notice) }
-    kind: plan_report.LineKind = if options.as_trips { :trip } else { :booked }
-    print(plan_report.file_lines(pool, date.monday(), proposals, kind))
-  } else {
-    print(plan_report.describe(pool, date.monday(), proposals, now, after))
-  }
-
-  if proposals.all(proposal => proposal.seating.stranded.is_empty()) {
+fn PlannedWeek.exit_code(self) -> u8 {
+  if @proposals.all(proposal => proposal.seating.stranded.is_empty()) {
     0
   } else {
     child_has_no_ride
   }
 }
 
+fn plan_week(pool: Pool, file: cli.File, date: Date) -> PlannedWeek {
+  proved require pool.lists_each_child_once(), pool.repeats_no_child_in_a_booking()
+  claim if succeeds { result.honors_bookings(pool) }
+  claim if succeeds {
+    result.proposals.map(proposal => proposal.run) == calendar.week_of(date)
+  }
+
+  now = ledger_of(pool, file)
+  var after = copy now
+  proposals = plan.propose(pool, edit after, calendar.week_of(date))
+  PlannedWeek { monday: date.monday(), proposals, now, after }
+}
+
+// With no kind of line, it prints the plan for the families to read.
+fn print_plan(pool: Pool, week: PlannedWeek, line_kind: LineKind?) {
+  proved require week.honors_bookings(pool)
+
+  match line_kind {
+    none => print(plan_report.describe(pool, week.monday, week.proposals, week.now, week.after))
+    some(kind) => {
+      if kind == :trip { check_recordable(pool, week) }
+      print_file_lines(pool, week, kind)
+    }
+  }
+}
+
+fn check_recordable(pool: Pool, week: PlannedWeek) {
+  proved require week.honors_bookings(pool)
+  claim if succeeds { plan.may_be_recorded(pool, week.proposals) }
+
+  if not plan.can_record(pool, week.proposals) {
+    fail Refusal { lines: plan_report.refusal_to_record(pool, week.proposals) }
+  }
+}
+
+fn print_file_lines(pool: Pool, week: PlannedWeek, kind: LineKind) {
+  proved require kind != :trip or plan.may_be_recorded(pool, week.proposals)
+
+  // The lines usually go into the file unseen. These come first, in case that fails partway.
+  for notice in plan_report.no_ride_notices(week.proposals) { io.print_error(notice) }
+  print(plan_report.file_lines(pool, week.monday, week.proposals, kind))
+}
+
 // Returns the exit code.
 fn run(command: Command) -> u8 {
   match command {
-    :plan(file, options) => print_plan(read_pool(file), file, options)
+    :plan(file, options) => {
+      pool = read_pool(file)
+      week = plan_week(pool, file, options.week else a_week_from_today())
+      print_plan(pool, week, options.line_kind())
+      week.exit_code()
+    }
     :standings(file) => {
       pool = read_pool(file)
       print(standings.overview(pool, ledger_of(pool, file)))
@@ -144,10 +189,13 @@ fn main() -> u8 {
   options = cli.read<Options>("carpool") catch e { return cli.report(e) }
   run(options.command) catch e {
     match e {
-      Failure(failure) => {
-        io.report(failure.exit_code, "carpool: {system.unquoted_line(failure.message)}")
+      Failure(failure) =>
+        io.report(failure.exit_code, "{error_prefix} {system.unquoted_line(failure.message)}")
+      WrongShares(_) => io.report(broke_down, "{error_prefix} Python divided a trip wrongly")
+      Refusal(refusal) => {
+        io.print_error("{error_prefix} {refusal.lines}")
+        bad_input
       }
-      WrongShares(_) => io.report(broke_down, "carpool: Python divided a trip wrongly")
     }
   }
 }
