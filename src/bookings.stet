@@ -1,7 +1,11 @@
-// Works out which bookings stand, and who is still in them. No other run has a say in that.
+// Works out what becomes of a run's bookings, in two steps. No other run has a say in either.
+// - A booking is heeded unless its driver has a later booking or a recorded trip on the run. It
+//   loses any child whom a later booking takes.
+// - A heeded booking is kept if its driver isn't busy, and it has a child who needs the ride and
+//   fits in the car. Otherwise it's cancelled.
 import ./calendar { Run }
 import ./drivers { Offer }
-import ./pool { Child, FamilyId, Pool, Trip }
+import ./pool { Booking, Child, FamilyId, Pool, Trip }
 import ./seating { Car, seats_given, times_in }
 
 // The line at `pool.bookings[index]` is for this run, and its driver has neither a later booking
@@ -9,15 +13,19 @@ import ./seating { Car, seats_given, times_in }
 spec fn is_heeded(pool: Pool, run: Run, index: Int) -> Bool {
   line = pool.bookings.get(index) else return false
   line.run == run
-    and not has_driver(pool.bookings[index + 1..], run, line.driver)
-    and not has_driver(pool.trips, run, line.driver)
+    and not has_booking(pool.bookings[index + 1..], run, line.driver)
+    and not has_trip(pool.trips, run, line.driver)
 }
 
-spec fn has_driver(lines: [Trip], run: Run, driver: FamilyId) -> Bool {
+spec fn has_trip(trips: [Trip], run: Run, driver: FamilyId) -> Bool {
+  any trip in trips { trip.run == run and trip.driver == driver }
+}
+
+spec fn has_booking(lines: [Booking], run: Run, driver: FamilyId) -> Bool {
   any line in lines { line.run == run and line.driver == driver }
 }
 
-spec fn has_rider(lines: [Trip], run: Run, child: Child) -> Bool {
+spec fn has_rider(lines: [Booking], run: Run, child: Child) -> Bool {
   any line in lines { line.run == run and line.riders.has(child) }
 }
 
@@ -35,21 +43,21 @@ spec fn kept_of(pool: Pool, run: Run, driver: FamilyId, children: [Child]) -> [C
   needing[..min(needing.size, family.seats else 0)]
 }
 
-// The children who keep a seat by this line. The booking stands if there are any.
+// The children who keep a seat by this line. The booking is kept if there are any.
 spec fn kept_by(pool: Pool, run: Run, index: Int) -> [Child] {
   line = pool.bookings.get(index) else return []
   if not is_heeded(pool, run, index) { return [] }
   kept_of(pool, run, line.driver, not_rebooked(pool, run, index))
 }
 
-// A booking that stands gives the child a seat in this driver's car.
+// A kept booking gives the child a seat in this driver's car.
 pub spec fn is_booked_with(pool: Pool, run: Run, driver: FamilyId, child: Child) -> Bool {
   any index, line in pool.bookings {
     line.driver == driver and kept_by(pool, run, index).has(child)
   }
 }
 
-// Each booking that stands has a car with its driver and remaining children, and no other car
+// Each kept booking has a car with its driver and remaining children, and no other car
 // counts as booked.
 pub spec fn are_honored(pool: Pool, run: Run, going: [Car]) -> Bool {
   (every index, line in pool.bookings {
@@ -70,16 +78,15 @@ pub spec fn can_go(pool: Pool, run: Run, offer: Offer) -> Bool {
   offer.driver < pool.families.size
     and pool.families[offer.driver].seats == offer.seats
     and (every busy in pool.families[offer.driver].driving.exceptions { not busy.covers(run) })
-    and not has_driver(pool.trips, run, offer.driver)
+    and not has_trip(pool.trips, run, offer.driver)
 }
 
-spec fn times_listed(child: Child, lines: [Trip]) -> Int {
+spec fn times_listed(child: Child, lines: [Booking]) -> Int {
   lines.sum(line => times_in(child, line.riders))
 }
 
-// Lists a run's bookings as its later lines leave them, in the order of their lines. It leaves out
-// any whose driver has a recorded trip on the run.
-pub fn promised(pool: Pool, run: Run) -> List<Trip> {
+// Lists a run's heeded bookings as its later lines leave them, in the order of their lines.
+pub fn heeded_on(pool: Pool, run: Run) -> List<Booking> {
   claim every index, line in pool.bookings {
     if is_heeded(pool, run, index) and not not_rebooked(pool, run, index).is_empty() {
       any booking in result {
@@ -102,11 +109,11 @@ pub fn promised(pool: Pool, run: Run) -> List<Trip> {
   }
 
   var drivers = Set.of(pool.trips_on(run).map(trip => trip.driver))
-  var taken = Set<Child>(), found = List<Trip>()
+  var taken = Set<Child>(), found = List<Booking>()
   for at, line in reverse pool.bookings {
     invariant every driver: FamilyId {
       drivers.has(driver)
-        == (has_driver(pool.trips, run, driver) or has_driver(pool.bookings[at..], run, driver))
+        == (has_trip(pool.trips, run, driver) or has_booking(pool.bookings[at..], run, driver))
     }
 
     invariant every child: Child {
@@ -143,7 +150,7 @@ pub fn promised(pool: Pool, run: Run) -> List<Trip> {
     }
 
     if drivers.add(line.driver) and not riders.is_empty() {
-      found.push(Trip { run, driver: line.driver, riders })
+      found.push(Booking { run, driver: line.driver, riders })
     }
 
     // A line takes its children out of earlier bookings, whatever becomes of it.
@@ -153,7 +160,7 @@ pub fn promised(pool: Pool, run: Run) -> List<Trip> {
   found.reversed()
 }
 
-// Lists the cars of the bookings that stand, with just their booked riders.
+// Lists the cars of the kept bookings, with just their booked riders.
 pub fn cars(pool: Pool, run: Run) -> List<Car> {
   claim are_honored(pool, run, result)
   claim every car in result {
@@ -172,7 +179,7 @@ pub fn cars(pool: Pool, run: Run) -> List<Car> {
   }
 
   riding = Set.of(pool.children_to_drive(run))
-  heeded = promised(pool, run)
+  heeded = heeded_on(pool, run)
   var found = List<Car>()
   for done, booking in heeded {
     invariant every each in heeded[..done] {

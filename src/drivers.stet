@@ -2,7 +2,7 @@
 import big { Integer }
 import ./pool { FamilyId }
 
-// A car that's free for the run.
+// A family's car, as it's offered for one run: either it's free then, or it has been booked.
 pub data Offer { driver: FamilyId, seats: Size }
 
 pub spec fn seats_in(offers: [Offer]) -> Int { offers.sum(offer => offer.seats) }

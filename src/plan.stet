@@ -174,7 +174,7 @@ pub fn propose(pool: Pool, edit ledger: Ledger, runs: [Run]) -> List<Proposal> {
     }
   }
 
-  // A booking that stands keeps its driver and remaining children, whatever the other runs have.
+  // A kept booking has its driver and remaining children, whatever the other runs have.
   claim if succeeds {
     every proposal in result { are_honored(pool, proposal.run, proposal.seating.cars) }
   }

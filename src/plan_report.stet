@@ -4,7 +4,7 @@ import unicode
 import ./bookings
 import ./ledger { Ledger }
 import ./plan { Proposal }
-import ./pool { Pool, Trip, names }
+import ./pool { Booking, Pool, names }
 import ./seating { Car }
 import ./standings { standing }
 
@@ -69,7 +69,7 @@ fn change_notices(pool: Pool, proposals: [Proposal]) -> Text {
 fn changes_on(pool: Pool, proposal: Proposal) -> Text {
   cars = proposal.seating.cars
   to_bookings =
-    bookings.promised(pool, proposal.run).flat_map(booking => changes_to(booking, pool, cars))
+    bookings.heeded_on(pool, proposal.run).flat_map(booking => changes_to(booking, pool, cars))
   added = cars
     .filter(car => not car.is_booked())
     .map(car => "{pool.families[car.offer.driver].name} now takes {names(car.riders)}")
@@ -77,7 +77,7 @@ fn changes_on(pool: Pool, proposal: Proposal) -> Text {
   (to_bookings + added).map(change => "Changed on {when}: {change}.\n").join("")
 }
 
-fn changes_to(booking: Trip, pool: Pool, cars: [Car]) -> List<Text> {
+fn changes_to(booking: Booking, pool: Pool, cars: [Car]) -> List<Text> {
   driver = pool.families[booking.driver].name
   car = cars.first_where(each => each.is_booked() and each.offer.driver == booking.driver)
     else return ["{driver}'s booking is cancelled"]

@@ -23,13 +23,16 @@ pub data Passenger { child: Child, needs: Schedule = Schedule {} }
 // One car on one run.
 pub data Trip { run: Run, driver: FamilyId, riders: List<Child> }
 
+// A car that's promised for a run. The plan decides whether it goes, and with whom.
+pub data Booking { run: Run, driver: FamilyId, riders: List<Child> }
+
 // `bookings` has every booked line in order, including those that a later one overrides.
 pub data Pool {
   families: List<Family> = [],
   passengers: List<Passenger> = [],
   closures: List<Period> = [],
   trips: List<Trip> = [],
-  bookings: List<Trip> = [],
+  bookings: List<Booking> = [],
 }
 
 pub spec fn Pool.lists_each_child_once(self) -> Bool {

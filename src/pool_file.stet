@@ -5,7 +5,7 @@ import ./calendar { Period, Run }
 import ./carried { Carried, parse_standing }
 import ./line { Line, Mistake }
 import ./new_names
-import ./pool { Child, Family, FamilyId, Passenger, Pool, Trip }
+import ./pool { Booking, Child, Family, FamilyId, Passenger, Pool, Trip }
 
 pub data BadLine { number: Int, message: Text }
 
@@ -228,7 +228,7 @@ fn Reader.add_booking(edit self, line: Line) {
     riders.push(child)
   }
 
-  @pool.bookings.push(Trip { run, driver, riders })
+  @pool.bookings.push(Booking { run, driver, riders })
 }
 
 fn Reader.set_carried(edit self, line: Line) {

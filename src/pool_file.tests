@@ -104,7 +104,7 @@ test "which of two mistakes in one line is reported" {
 test "a booking is read like a trip, but isn't one" {
   pool = parse(sample + "\nBooked 2027-01-14 PM van dyke: ben, Zoë")
   riders: List<Child> = [Child { name: "Ben", family: 1 }, Child { name: "Zoë", family: 0 }]
-  expect pool.bookings == [Trip { run: january(14, :pm), driver: 0, riders }]
+  expect pool.bookings == [Booking { run: january(14, :pm), driver: 0, riders }]
   expect pool.trips == parse(sample).trips
 }
 
@@ -258,7 +258,7 @@ test "a name that's accepted can be given in every kind of line" {
   )
 
   expect pool.trips == [Trip { run: january(4, :am), driver: 0, riders: [child] }]
-  expect pool.bookings == pool.trips
+  expect pool.bookings == [Booking { run: january(4, :am), driver: 0, riders: [child] }]
   expect pool.families[0].carried is not none
   expect pool.children_to_drive(january(11, :am)) == [child]
     and pool.is_free_to_drive(0, january(11, :am))

@@ -27,11 +27,16 @@ test "a week's plan and its balances agree with the model" (seed: u64) {
     seat_count = min(in_line.size, drivers.sum(id => world.families[id].seats))
     expect stranded.map(child => child.name) == in_line[seat_count..]
 
-    booked = world.standing_bookings(slot)
+    booked = world.kept_bookings(slot)
     booked_names = booked.flat_map(booking => booking.riders)
     for index, trip in trips {
-      promised: List<Text> = if booked.get(index) is some(booking) { booking.riders } else { [] }
-      expect trip.riders.first_items(promised.size).map(child => child.name) == promised
+      booked_riders: List<Text> = if booked.get(index) is some(booking) {
+        booking.riders
+      } else {
+        []
+      }
+
+      expect trip.riders.first_items(booked_riders.size).map(child => child.name) == booked_riders
 
       seats = world.families[trip.driver].seats
       expect 1 <= trip.riders.size <= seats and (stranded.is_empty() or trip.riders.size == seats)
@@ -39,8 +44,8 @@ test "a week's plan and its balances agree with the model" (seed: u64) {
         child.family == trip.driver and child.slots.has(slot) and not booked_names.has(child.name)
       })
 
-      expect trip.riders[promised.size..].count(child => child.family == trip.driver)
-        == min(own, seats - promised.size)
+      expect trip.riders[booked_riders.size..].count(child => child.family == trip.driver)
+        == min(own, seats - booked_riders.size)
       world.drive(slot, trip.driver, trip.riders.map(child => child.name))
     }
   }

@@ -37,26 +37,26 @@ test "the report lists just the changes to the bookings, by run and then by line
   var expected = List<Text>()
   for slot, proposal in outcome.proposals {
     when = name_of(slot)
-    standing = world.standing_bookings(slot)
+    kept = world.kept_bookings(slot)
     expect rows_of(report, when).filter(row => row.has("(booked)")).map(row => row[1])
-      == standing.map(booking => "F{booking.driver}")
+      == kept.map(booking => "F{booking.driver}")
 
     for booking in world.heeded_bookings(slot) {
       start = "Changed on {when}: F{booking.driver}"
-      index = standing.find_where(other => other.driver == booking.driver) else {
+      index = kept.find_where(other => other.driver == booking.driver) else {
         expected.push("{start}'s booking is cancelled.")
         continue
       }
 
-      kept = standing[index].riders
-      gone = booking.riders.filter(name => not kept.has(name))
-      joined = proposal.trips()[index].riders[kept.size..].map(child => child.name)
+      staying = kept[index].riders
+      gone = booking.riders.filter(name => not staying.has(name))
+      joined = proposal.trips()[index].riders[staying.size..].map(child => child.name)
       if not gone.is_empty() { expected.push("{start} doesn't take {gone.join(", ")}.") }
       if not joined.is_empty() { expected.push("{start} also takes {joined.join(", ")}.") }
     }
 
     if not world.is_booked() { continue }
-    for trip in proposal.trips()[standing.size..] {
+    for trip in proposal.trips()[kept.size..] {
       riders = trip.riders.map(child => child.name).join(", ")
       expected.push("Changed on {when}: F{trip.driver} now takes {riders}.")
     }

@@ -66,16 +66,16 @@ pub fn World.heeded_bookings(self, slot: Int) -> List<ModelBooking> {
   })
 }
 
-pub fn World.standing_bookings(self, slot: Int) -> List<ModelBooking> {
-  var standing = @heeded_bookings(slot)
-  for edit booking in standing {
+pub fn World.kept_bookings(self, slot: Int) -> List<ModelBooking> {
+  var kept = @heeded_bookings(slot)
+  for edit booking in kept {
     booking.riders.retain(
       name => @children.any(child => child.name == name and child.slots.has(slot))
     )
     while booking.riders.size > @families[booking.driver].seats { _ = booking.riders.pop() }
   }
 
-  standing.filter(booking => {
+  kept.filter(booking => {
     not booking.riders.is_empty() and not @covered.has(("busy F{booking.driver}", slot))
   })
 }
@@ -93,7 +93,7 @@ pub fn World.unbooked_riders(self, slot: Int, trip: Trip) -> List<Text> {
 // children as any can.
 pub fn World.fairest_drivers(self, slot: Int) -> List<Int> {
   going = @children.filter(child => child.slots.has(slot))
-  booked = @standing_bookings(slot).map(booking => booking.driver)
+  booked = @kept_bookings(slot).map(booking => booking.driver)
   queue = [0, 1, 2, 3, 4]
     .filter(id => @families[id].free_slots.has(slot) and not booked.has(id))
     .sorted_by(id => (@families[id].parts, going.all(child => child.family != id)))
@@ -116,7 +116,7 @@ pub fn World.fairest_drivers(self, slot: Int) -> List<Int> {
 // first in each group.
 pub fn World.first_to_be_seated(self, slot: Int, drivers: [Int]) -> List<Text> {
   going = @children.filter(child => child.slots.has(slot))
-  booked = @standing_bookings(slot)
+  booked = @kept_bookings(slot)
   booked_names = booked.flat_map(booking => booking.riders)
   going
     .sorted_by(child => {
