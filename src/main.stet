@@ -11,6 +11,7 @@ import ./plan { Proposal }
 import ./plan_report { LineKind }
 import ./pool { Pool }
 import ./pool_file
+import ./recording
 import ./standings
 
 // Keeps a school carpool fair.
@@ -146,15 +147,15 @@ fn print_plan(pool: Pool, week: PlannedWeek, line_kind: LineKind?) {
 
 fn check_recordable(pool: Pool, week: PlannedWeek) {
   proved require week.honors_bookings(pool)
-  claim if succeeds { plan.may_be_recorded(pool, week.proposals) }
+  claim if succeeds { recording.may_be_recorded(pool, week.proposals) }
 
-  if not plan.can_record(pool, week.proposals) {
+  if not recording.can_record(pool, week.proposals) {
     fail Refusal { lines: plan_report.refusal_to_record(pool, week.proposals) }
   }
 }
 
 fn print_file_lines(pool: Pool, week: PlannedWeek, kind: LineKind) {
-  proved require kind != :trip or plan.may_be_recorded(pool, week.proposals)
+  proved require kind != :trip or recording.may_be_recorded(pool, week.proposals)
 
   // The lines usually go into the file unseen. These come first, in case that fails partway.
   for notice in plan_report.no_ride_notices(week.proposals) { io.print_error(notice) }

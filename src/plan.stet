@@ -1,6 +1,6 @@
 // Proposes drivers for a list of runs.
 import big { Integer }
-import ./bookings { are_honored, can_go, is_booked_with }
+import ./bookings { are_honored, can_go }
 import ./calendar { Run }
 import ./drivers { Offer, balance_of, cars_of, is_turn_of, replaces_only_smaller, seats_in }
 import ./fair_share { are_standings_after }
@@ -32,29 +32,9 @@ spec fn trips_after(pool: Pool, proposals: [Proposal]) -> [Trip] {
   pool.trips + proposals.flat_map(proposal => trips_in(proposal))
 }
 
-// If any booked line is for one of these runs, every rider was booked in the car that they're in.
-pub spec fn may_be_recorded(pool: Pool, week: [Proposal]) -> Bool {
-  (every line in pool.bookings {
-    every proposal in week { proposal.run != line.run }
-  })
-    or every proposal in week {
-      every car in proposal.seating.cars {
-        every child in car.riders { is_booked_with(pool, proposal.run, car.offer.driver, child) }
-      }
-    }
-}
-
 // Any booked line counts, even one that's cancelled or ignored.
-pub fn is_booked(pool: Pool, week: [Proposal]) -> Bool {
+pub fn is_week_booked(pool: Pool, week: [Proposal]) -> Bool {
   pool.bookings.any(line => week.any(proposal => proposal.run == line.run))
-}
-
-pub fn can_record(pool: Pool, week: [Proposal]) -> Bool {
-  proved require every proposal in week { are_honored(pool, proposal.run, proposal.seating.cars) }
-  claim if result { may_be_recorded(pool, week) }
-
-  not is_booked(pool, week)
-    or week.all(proposal => proposal.seating.cars.all(car => car.unbooked_riders().is_empty()))
 }
 
 // Each car's family is free, or has booked it and isn't busy. It goes once, and holds no more than
@@ -95,7 +75,7 @@ spec fn places_each_child_once(pool: Pool, run: Run, seating: Seating) -> Bool {
 // How many children would be left if just the booked cars went, and went full.
 spec fn seats_to_add(pool: Pool, run: Run) -> Int {
   booked = bookings.cars(pool, run)
-  max(0, unbooked_children(pool.children_to_drive(run), booked).size - room_in(booked))
+  max(0, children_to_seat(pool.children_to_drive(run), booked).size - room_in(booked))
 }
 
 // How many would be left if every free car went full too.
@@ -244,7 +224,7 @@ fn fill_cars(pool: Pool, ledger: Ledger, run: Run) -> Seating {
 
   riding = pool.children_to_drive(run)
   booked = bookings.cars(pool, run)
-  var children = unbooked_children(riding, booked)
+  var children = children_to_seat(riding, booked)
 
   // Each child who needs a ride is either booked or still to be seated.
   prove every child: Child { times_in(child, riding) <= 1 }
@@ -297,7 +277,7 @@ proof fn keeps_added(before: [Car], after: [Car]) {
   }
 }
 
-fn unbooked_children(children: [Child], booked: [Car]) -> List<Child> {
+fn children_to_seat(children: [Child], booked: [Car]) -> List<Child> {
   claim every child: Child {
     times_in(child, result)
       == if seats_given(child, booked) > 0 { 0 } else { times_in(child, children) }

@@ -5,6 +5,7 @@ import ./bookings
 import ./ledger { Ledger }
 import ./plan { Proposal }
 import ./pool { Booking, Pool, names }
+import ./recording
 import ./seating { Car }
 import ./standings { standing }
 
@@ -62,7 +63,7 @@ fn rows_for(pool: Pool, proposal: Proposal, ledger: Ledger) -> List<List<Text>> 
 
 // These tell the organizer whom to call.
 fn change_notices(pool: Pool, proposals: [Proposal]) -> Text {
-  if not plan.is_booked(pool, proposals) { return "" }
+  if not plan.is_week_booked(pool, proposals) { return "" }
   proposals.map(proposal => changes_on(pool, proposal)).join("")
 }
 
@@ -157,7 +158,7 @@ pub type LineKind = trip | booked
 // Writes the plan as lines for the organizer's file.
 pub fn file_lines(pool: Pool, monday: Date, proposals: [Proposal], kind: LineKind) -> Text {
   // Recording a booked week never puts a child in a car that they weren't booked in.
-  proved require kind != :trip or plan.may_be_recorded(pool, proposals)
+  proved require kind != :trip or recording.may_be_recorded(pool, proposals)
 
   // Starting with a comment makes it safe to append this to a file whose last line has no newline.
   var text = "# The week of {monday}.\n"

@@ -5,6 +5,7 @@ import ../plan { Proposal }
 import ../plan_report
 import ../pool { Pool }
 import ../pool_file
+import ../recording
 import ./slots { monday }
 
 // `now` is the ledger before the week, and `after` is what it will be if the plan is followed.
@@ -30,12 +31,12 @@ pub fn Outcome.booked_lines(self) -> Text {
 // `file_lines` mustn't be asked for the trips of a week that can't be recorded. Such a week is
 // booked again first, as the organizer would, which changes none of its cars.
 pub fn Outcome.trip_lines(self) -> Text {
-  if plan.can_record(@pool, @proposals) {
+  if recording.can_record(@pool, @proposals) {
     return plan_report.file_lines(@pool, monday, @proposals, :trip)
   }
 
   again = outcome_of(@text + @booked_lines())
-  expect plan.can_record(again.pool, again.proposals)
+  expect recording.can_record(again.pool, again.proposals)
   plan_report.file_lines(again.pool, monday, again.proposals, :trip)
 }
 
