@@ -121,6 +121,7 @@ fn PlannedWeek.exit_code(self) -> u8 {
 
 fn plan_week(pool: Pool, file: cli.File, date: Date) -> PlannedWeek {
   proved require pool.lists_each_child_once(), pool.repeats_no_child_in_a_booking()
+  proved require pool.has_each_childs_family()
   claim if succeeds { result.honors_bookings(pool) }
   claim if succeeds {
     result.proposals.map(proposal => proposal.run) == calendar.week_of(date)

@@ -126,6 +126,7 @@ spec fn has_better_right(child: Child, other: Child, going: [Offer], balances: [
 // Each run is entered in the ledger before the next is planned, so the turn moves on.
 pub fn propose(pool: Pool, edit ledger: Ledger, runs: [Run]) -> List<Proposal> {
   proved require pool.lists_each_child_once(), pool.repeats_no_child_in_a_booking()
+  proved require pool.has_each_childs_family(), ledger.balances.size == pool.families.size
   proved require ledger.holds(pool.trips)
   claim if succeeds { result.map(proposal => proposal.run) == runs }
   claim if succeeds {
@@ -213,6 +214,7 @@ pub fn propose(pool: Pool, edit ledger: Ledger, runs: [Run]) -> List<Proposal> {
 
 fn fill_cars(pool: Pool, ledger: Ledger, run: Run) -> Seating {
   proved require pool.lists_each_child_once(), pool.repeats_no_child_in_a_booking()
+  proved require pool.has_each_childs_family(), ledger.balances.size == pool.families.size
   claim are_honored(pool, run, result.cars)
   claim uses_free_cars(pool, run, result.cars)
   claim accounts_for(pool.children_to_drive(run), result)
@@ -225,6 +227,9 @@ fn fill_cars(pool: Pool, ledger: Ledger, run: Run) -> Seating {
   riding = pool.children_to_drive(run)
   booked = bookings.cars(pool, run)
   var children = children_to_seat(riding, booked)
+
+  prove every child in riding { child.family < ledger.balances.size }
+  prove every child in children { child.family < ledger.balances.size }
 
   // Each child who needs a ride is either booked or still to be seated.
   prove every child: Child { times_in(child, riding) <= 1 }
@@ -240,14 +245,16 @@ fn fill_cars(pool: Pool, ledger: Ledger, run: Run) -> Seating {
   var queue = unbooked_offers(pool, run, booked)
   queue.sort_by(offer => not riding.any(child => child.family == offer.driver))
   added = drivers.choose(queue, ledger.balances, seating.overflow(booked, children.size))
-  spec standing = booked
+
+  // The next line moves `booked`, so the proof keeps it under another name. That makes no copy.
+  spec booked_cars = booked
   going = booked + added.map(offer => Car { offer })
 
   // The rules about drivers hold already, and seating changes none of them.
   prove every offer in added { is_offered(pool, run, offer) }
   prove uses_free_cars(pool, run, going)
-  prove every child: Child { seats_given(child, going) == seats_given(child, standing) }
-  prove room_in(going) == room_in(standing) + seats_in(added)
+  prove every child: Child { seats_given(child, going) == seats_given(child, booked_cars) }
+  prove room_in(going) == room_in(booked_cars) + seats_in(added)
   prove added_among(going) == added
   prove takes_turns(pool, run, going, ledger.balances)
 
@@ -301,7 +308,7 @@ fn unbooked_offers(pool: Pool, run: Run, booked: [Car]) -> List<Offer> {
 
 // The drivers' children come first, and then those of the families furthest ahead.
 fn sort_by_right_to_seat(edit children: [Child], going: [Offer], ledger: Ledger) {
-  require every child in children { child.family < ledger.balances.size }
+  proved require every child in children { child.family < ledger.balances.size }
   claim is_permutation(children, old children)
   claim children.sorted((a, b) => has_better_right(a, b, going, ledger.balances))
 

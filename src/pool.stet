@@ -39,6 +39,10 @@ pub spec fn Pool.lists_each_child_once(self) -> Bool {
   @passengers.all_distinct(passenger => passenger.child)
 }
 
+pub spec fn Pool.has_each_childs_family(self) -> Bool {
+  every passenger in @passengers { passenger.child.family < @families.size }
+}
+
 pub spec fn Pool.has_one_trip_per_driver_and_run(self) -> Bool {
   @trips.all_distinct(trip => (trip.run, trip.driver))
 }

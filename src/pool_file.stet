@@ -21,6 +21,7 @@ type Reader {
   absences: List<Absence> = [],
 }
   claim @pool.lists_each_child_once()
+  claim @pool.has_each_childs_family()
   claim @pool.repeats_no_child_in_a_booking()
   claim @trip_lines.all_distinct(line => (line.trip.run, line.trip.driver))
   claim every line in @trip_lines { @cars_taken.has((line.trip.run, line.trip.driver)) }
@@ -32,6 +33,8 @@ pub fn parse(text: Str) -> Pool {
   claim if succeeds {
     result.lists_each_child_once() and result.repeats_no_child_in_a_booking()
   }
+
+  claim if succeeds { result.has_each_childs_family() }
 
   // Nobody is credited twice for one run.
   claim if succeeds { result.has_one_trip_per_driver_and_run() }
