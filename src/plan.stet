@@ -88,6 +88,9 @@ spec fn added_among(cars: [Car]) -> [Offer] {
   cars.filter(car => not car.is_booked()).map(car => car.offer)
 }
 
+// No added car could stay home. `takes_turns` alone doesn't say so: it subtracts the added cars
+// from the free ones, and only the other claims make sure that they're among them. This one also
+// holds whatever the standings are, and whichever cars count as free.
 spec fn needs_every_car(child_count: Int, added: [Offer]) -> Bool {
   every offer in added { seats_in(added) - offer.seats < child_count }
 }
