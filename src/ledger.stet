@@ -128,17 +128,9 @@ pub fn Ledger.new(families: [Family]) -> Ledger {
   if whole.sign() <= 0 { fail WrongShares {} }
 
   carried = families.map(family => carried_parts(family, whole) else fail WrongShares {})
-  excess = added_up(carried)
+  excess = total(carried, parts => parts)
   if not excess.is_zero() { fail Unbalanced { excess, whole } }
   Ledger { whole, carried, balances: carried, entries: Map() }
-}
-
-fn added_up(amounts: [Integer]) -> Integer {
-  claim result.value() == sum_of(amounts)
-
-  var sum = Integer.from_int(0)
-  for amount in amounts { sum = sum.add(amount) }
-  sum
 }
 
 // Returns none unless the family carries in a whole number of parts.
@@ -146,7 +138,12 @@ fn carried_parts(family: Family, whole: Integer) -> Integer? {
   claim if result is some(parts) { carries_in(family, parts.value(), whole.value()) }
 
   amount = family.carried?.amount else return Integer.from_int(0)
-  division = try whole.mul(amount.numerator).div_rem_floor(amount.denominator)
+  exact_parts(amount.numerator, amount.denominator, whole)
+}
+
+// Turns a fraction of a trip into parts. Returns none if it would have to be rounded.
+fn exact_parts(numerator: Integer, denominator: Integer, whole: Integer) -> Integer? {
+  division = try whole.mul(numerator).div_rem_floor(denominator)
   if not division.remainder.is_zero() { return none }
   division.quotient
 }
@@ -203,9 +200,10 @@ fn users(trips: [Trip]) -> List<FamilyId> {
 
 // Returns none unless the share is a positive, whole number of parts.
 fn to_charge(share: Share, whole: Integer) -> Charge? {
-  division = try whole.mul_int(share.numerator).div_rem_floor(Integer.from_int(share.denominator))
-  if not division.remainder.is_zero() or division.quotient.sign() <= 0 { return none }
-  Charge { family: share.family, parts: division.quotient }
+  parts =
+    try exact_parts(Integer.from_int(share.numerator), Integer.from_int(share.denominator), whole)
+  if parts.sign() <= 0 { return none }
+  Charge { family: share.family, parts }
 }
 
 // Adds cars to a run. `charges` are for the whole run, and replace any that it had.
@@ -224,8 +222,8 @@ fn Ledger.post(edit self, run: Run, take added: List<Trip>, take charges: List<C
 
   edit entry = @entries.get_or_insert(run, Entry { trips: [], charges: [] })
   credit_drivers(edit @balances, added, @whole)
-  refund(edit @balances, entry.charges)
-  collect(edit @balances, charges)
+  transfer(edit @balances, entry.charges, :refund)
+  transfer(edit @balances, charges, :collect)
   entry.trips.append(added)
   entry.charges = charges
 }
@@ -239,25 +237,25 @@ fn credit_drivers(edit balances: [Integer], trips: [Trip], whole: Integer) {
   for trip in trips { balances[trip.driver] = balances[trip.driver].add(whole) }
 }
 
-fn refund(edit balances: [Integer], charges: [Charge]) {
-  claim sum_of(balances) == sum_of(old balances) + sum_charged(charges)
-  claim every family, balance in balances {
-    balance.value() == (old balances)[family].value() + charged_to(family, charges)
-  }
+type Direction = collect | refund
 
-  for charge in charges {
-    balances[charge.family] = balances[charge.family].add(charge.parts)
-  }
+spec fn signed(parts: Int, direction: Direction) -> Int {
+  if direction == :refund { parts } else { -parts }
 }
 
-fn collect(edit balances: [Integer], charges: [Charge]) {
-  claim sum_of(balances) == sum_of(old balances) - sum_charged(charges)
+// Takes each charge out of its family's balance, or gives it back.
+fn transfer(edit balances: [Integer], charges: [Charge], direction: Direction) {
+  claim sum_of(balances) == sum_of(old balances) + signed(sum_charged(charges), direction)
   claim every family, balance in balances {
-    balance.value() == (old balances)[family].value() - charged_to(family, charges)
+    balance.value()
+      == (old balances)[family].value() + signed(charged_to(family, charges), direction)
   }
 
   for charge in charges {
-    balances[charge.family] = balances[charge.family].sub(charge.parts)
+    balances[charge.family] = match direction {
+      :collect => balances[charge.family].sub(charge.parts)
+      :refund => balances[charge.family].add(charge.parts)
+    }
   }
 }
 
@@ -292,19 +290,19 @@ fn is_fair(charges: [Charge], usage: Usage, whole: Integer) -> Bool {
   prove every charge in charges { charged_to(charge.family, charges) == charge.parts.value() }
   prove every charge in charges { sum_charged(charges) == charge.parts.value() * charges.size }
   prove every charge in charges { charge.parts.value() == sum_charged(charges) / users.size() }
-  total(charges).compare(whole.mul_int(usage.car_count)) == 0
+  total(charges, charge => charge.parts).compare(whole.mul_int(usage.car_count)) == 0
 }
 
-fn total(charges: [Charge]) -> Integer {
-  claim result.value() == sum_charged(charges)
+fn total<T>(items: [T], amount_of: fn(T) -> read Integer) -> Integer {
+  claim result.value() == items.sum(item => amount_of(item).value())
 
   var sum = Integer.from_int(0)
-  for charge in charges { sum = sum.add(charge.parts) }
+  for item in items { sum = sum.add(amount_of(item)) }
   sum
 }
 
 pub fn Entry.charge_for(self, family: FamilyId) -> Integer {
-  total(@charges.filter(charge => charge.family == family))
+  total(@charges.filter(charge => charge.family == family), charge => charge.parts)
 }
 
 pub fn Entry.drives_by(self, family: FamilyId) -> Int {
