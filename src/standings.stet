@@ -27,15 +27,20 @@ pub fn furthest_behind_first(ledger: Ledger) -> List<FamilyId> {
   families
 }
 
+table Column  | heading: Text {
+  family      | "Family"
+  standing    | "Standing"
+  carried     | "Carried"
+  drove       | "Drove"
+  used        | "Used"
+  shares_used | "Shares used"
+}
+
 pub fn overview(pool: Pool, ledger: Ledger) -> Text {
-  var rows: List<List<Text>> = [["Family", "Standing", "Drove", "Used", "Shares used"]]
   shows_carried = pool.families.any(family => family.carried is not none)
-  if shows_carried { rows[0].insert(2, "Carried") }
-  for id in furthest_behind_first(ledger) {
-    var row = overview_row(pool, ledger, id)
-    if shows_carried { row.insert(2, standing(ledger.carried[id], ledger.whole)) }
-    rows.push(row)
-  }
+  columns = Column.all.filter(column => column != :carried or shows_carried)
+  var rows: List<List<Text>> = [columns.map(column => column.heading)]
+  for id in furthest_behind_first(ledger) { rows.push(overview_row(pool, ledger, id, columns)) }
 
   credits = if shows_carried {
     "what a family carried in, plus the trips that it drove"
@@ -49,7 +54,7 @@ pub fn overview(pool: Pool, ledger: Ledger) -> Text {
     + "\nA standing is {credits}, less its shares of the runs that it used.\n"
 }
 
-fn overview_row(pool: Pool, ledger: Ledger, id: FamilyId) -> List<Text> {
+fn overview_row(pool: Pool, ledger: Ledger, id: FamilyId, columns: [Column]) -> List<Text> {
   var drove = 0, used = Integer.from_int(0), runs_by_share = Map<Integer, Int>()
   for _, entry in ledger.entries {
     drove += entry.drives_by(id)
@@ -61,13 +66,15 @@ fn overview_row(pool: Pool, ledger: Ledger, id: FamilyId) -> List<Text> {
 
   var shares = runs_by_share.entry_list()
   shares.sort_with((a, b) => a.key.compare(b.key) > 0)
-  [
-    pool.families[id].name,
-    standing(ledger.balances[id], ledger.whole),
-    "{drove}",
-    in_trips(used, ledger.whole),
-    shares.map(share => "{share.value} × {in_trips(share.key, ledger.whole)}").join(" + "),
-  ]
+  columns.map(column => match column {
+    :family => pool.families[id].name
+    :standing => standing(ledger.balances[id], ledger.whole)
+    :carried => standing(ledger.carried[id], ledger.whole)
+    :drove => "{drove}"
+    :used => in_trips(used, ledger.whole)
+    :shares_used =>
+      shares.map(share => "{share.value} × {in_trips(share.key, ledger.whole)}").join(" + ")
+  })
 }
 
 // Lists each run that a family drove or used, by date, with its standing after each.
