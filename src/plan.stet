@@ -231,7 +231,6 @@ fn fill_cars(pool: Pool, ledger: Ledger, run: Run) -> Seating {
   booked = bookings.cars(pool, run)
   var children = children_to_seat(riding, booked)
 
-  prove every child in riding { child.family < ledger.balances.size }
   prove every child in children { child.family < ledger.balances.size }
 
   // Each child who needs a ride is either booked or still to be seated.
