@@ -182,16 +182,16 @@ lines, or agree on who takes its standing over.
 These rules are proved to hold whenever the program gives an answer. They start from the file as it
 was read, take each `trip` line at its word, and stop before anything is printed.
 
-- **Standings.** A family's standing is exactly what it carried in, plus its trips, less its shares,
-  and the standings add up to zero. Only the families with a child on a run pay for it, and they pay
-  equally.
+- **Standings.** A family's standing is exactly what it carried in, plus the trips that it drove,
+  less its shares, and the standings add up to zero. Only the families with a child on a run pay for
+  it, and they pay equally.
 - **Plans.** Each run is planned by the standings after the file's trips and the plan's earlier cars,
   booked or added. The final standings are those of the file's trips and the plan's together.
 - **Bookings.** A booking goes, loses children or is dropped just as "The week's routine" says,
   whatever happens on other runs.
 - **Drivers.** No planned car has more children than seats or a driver who is busy, and nobody is
-  given two cars on one run. An added car is within its `drives` times, and is never needless. A free
-  family that's further behind is only passed over for a larger car.
+  given two cars on one run. An added car is within its `drives` times, and is never needless. If it
+  goes while a free family that's further behind stays home, it's the larger car.
 - **Children.** Every child who needs a ride, and isn't in a recorded trip on that run, gets one seat
   or is listed as having none. No other child does. A child is left only if every booked or free car
   goes full. Booked children then keep their seats, and each car's others go to its driver's own
@@ -217,8 +217,8 @@ rider was booked in their car.
 - It's only tested that trip lines read back as the planned trips, that booking a plan doesn't change
   it, and that carrying the standings to a new file changes no later plan.
 - Fairness over time is only tested. Over a school year, one sample carpool stays within two trips of
-  even, and families that are alike stay within one drive of each other. Others can drift, as
-  [NOTES.md](NOTES.md) explains.
+  even. Families that start even, have equal seats, book nothing, and ride and are free on every run
+  stay within one drive of each other. Others can drift, as [NOTES.md](NOTES.md) explains.
 
 The tests in src/commands/ run each command on small files. Those in src/model/ compare the program
 with a slow model on generated files, and the scripts in test/ run the built program through a school
